@@ -1,0 +1,15 @@
+# Notes
+
+## Open questions about the spec
+- **What does the tolerance measure?** Here it's relative: refining stops once each cluster's radius is at most the tolerance times its center's distance from 0. An absolute one would say nothing about tiny roots, and couldn't be met for huge ones.
+- **What if the tolerance can't be met?** The clusters are still returned, with disks as large as they have to be, and the result says that it wasn't met.
+- **Is a root on the boundary inside?** Here it isn't, since such a system isn't stable. So an exact zero root makes the answer for the left half-plane "no".
+- **What if another root's disk covers an exact zero root?** The two are overlapping disks, so they share a cluster. The zero roots are still counted exactly, on their own.
+
+## Rules that must always hold
+1. Every root is in a disk, and a cluster's disks together hold exactly as many roots as it says.
+2. The clusters' counts add up exactly to the degree.
+3. Zero roots are taken out exactly, and a root that's merely tiny is never counted as one.
+4. Disks that overlap are in one cluster.
+5. A "yes" or a "no" about stability is never wrong. If the answer depends on a disk that crosses the boundary, it's "undecided".
+6. Every call ends, with an answer or a reason why there's none.

@@ -1,0 +1,3 @@
+// Finds every complex root of a polynomial, with a disk of uncertainty around each.
+
+pub module
