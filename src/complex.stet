@@ -1,0 +1,28 @@
+// Complex numbers, with the usual operators.
+
+pub data Complex { re: F64, im: F64 = 0.0 }
+
+pub Complex is vector (re as real)
+
+pub Complex is Shown {
+  fn text(self) -> Text { "{@re} {if @im < 0.0 { "-" } else { "+" }} {@im.abs()}i" }
+}
+
+pub fn Complex.times(self, other: Complex) -> Complex {
+  Complex { re: @re * other.re - @im * other.im, im: @re * other.im + @im * other.re }
+}
+
+// The distance from 0.
+pub fn Complex.abs(self) -> F64 { @re.hypot(@im) }
+
+pub fn Complex.is_zero(self) -> Bool { @re == 0.0 and @im == 0.0 }
+
+pub fn Complex.is_finite(self) -> Bool { @re.is_finite() and @im.is_finite() }
+
+// The square of the distance from 0, which overflows or underflows long before `abs` does.
+internal fn Complex.abs_squared(self) -> F64 { @re * @re + @im * @im }
+
+// Only for a number whose square is in range.
+internal fn Complex.reciprocal(self) -> Complex {
+  Complex { re: @re, im: -@im } * (1.0 / @abs_squared())
+}
