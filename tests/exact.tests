@@ -1,0 +1,63 @@
+// Complex arithmetic with no rounding at all, for the tests to compare the package with.
+
+import big { Integer }
+import ../src/complex { Complex }
+
+// The number `(re + im i) * 2^exponent`.
+pub data Exact { re: Integer, im: Integer, exponent: Int }
+
+pub fn Exact.new(number: Complex) -> Exact {
+  im = Exact.real(number.im)
+  Exact.real(number.re).plus(Exact { re: im.im, im: im.re, exponent: im.exponent })
+}
+
+pub fn Exact.real(number: F64) -> Exact {
+  (fraction, exponent) = number.frexp()
+  digits = Integer.from_float(fraction.ldexp(53)) else panic("{number} isn't finite")
+  zeros = digits.magnitude.trailing_zeros() else 0
+  Exact { re: digits.shr(zeros), im: Integer.from_int(0), exponent: exponent - 53 + zeros }
+}
+
+pub fn Exact.is_zero(self) -> Bool { @re.is_zero() and @im.is_zero() }
+
+// Multiplies by 2^bits.
+pub fn Exact.shifted(self, bits: Int) -> Exact { Exact { ..self, exponent: @exponent + bits } }
+
+pub fn Exact.conjugate(self) -> Exact { Exact { ..self, im: @im.neg() } }
+
+pub fn Exact.plus(self, other: Exact) -> Exact {
+  if @is_zero() { return other }
+  if other.is_zero() { return self }
+
+  exponent = min(@exponent, other.exponent)
+  (mine, theirs) = (@exponent - exponent, other.exponent - exponent)
+  Exact {
+    re: @re.shl(mine).add(other.re.shl(theirs)),
+    im: @im.shl(mine).add(other.im.shl(theirs)),
+    exponent,
+  }
+}
+
+pub fn Exact.minus(self, other: Exact) -> Exact {
+  @plus(Exact { ..other, re: other.re.neg(), im: other.im.neg() })
+}
+
+pub fn Exact.times(self, other: Exact) -> Exact {
+  Exact {
+    re: @re.mul(other.re).sub(@im.mul(other.im)),
+    im: @re.mul(other.im).add(@im.mul(other.re)),
+    exponent: @exponent + other.exponent,
+  }
+}
+
+// Returns -1, 0 or 1 as this number is nearer to 0 than the other, as near or further.
+pub fn Exact.compare_abs(self, other: Exact) -> Int {
+  @times(@conjugate()).minus(other.times(other.conjugate())).re.sign()
+}
+
+// Like the package, these take a polynomial's coefficients from the highest power down.
+pub fn value_at(coefficients: [Exact], point: Exact) -> Exact {
+  var value = Exact.real(0.0)
+  for coefficient in coefficients { value = value.times(point).plus(coefficient) }
+  value
+}

@@ -1,0 +1,24 @@
+// Polynomials and numbers that several tests use.
+
+import random { Rng }
+import ../src/complex { Complex }
+
+pub fn reals(numbers: [F64]) -> List<Complex> { numbers.map(re => Complex { re }) }
+
+// Multiplies out (z - root) for each root. The coefficients are rounded if they need over 53 bits.
+pub fn with_roots(roots: [Complex]) -> List<Complex> {
+  var coefficients = reals([1.0])
+  for root in roots {
+    coefficients.push(Complex { re: 0.0 })
+    for k in reverse 1..coefficients.size { coefficients[k] -= coefficients[k - 1] * root }
+  }
+
+  coefficients
+}
+
+// Each part has a size of its own, from about 2^-spread to 2^spread.
+pub fn random_complex(edit rng: Rng, spread: Int) -> Complex {
+  re = (2.0 * rng.float() - 1.0).ldexp(rng.between(-spread, spread))
+  im = (2.0 * rng.float() - 1.0).ldexp(rng.between(-spread, spread))
+  Complex { re, im }
+}
