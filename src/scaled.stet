@@ -26,6 +26,11 @@ pub fn Scaled.rounded(self) -> Complex {
 
 pub fn Scaled.log2_abs(self) -> F64 { @exponent + @mantissa.abs_squared().log2() / 2.0 }
 
+// Returns `self - other` in units of 2^unit, which should be near the exponent of one of them.
+pub inline fn Scaled.minus(self, other: Scaled, unit: F64) -> Complex {
+  @mantissa * scale_factor(@exponent - unit) - other.mantissa * scale_factor(other.exponent - unit)
+}
+
 // Returns `x * 2^exponent`, rounded once.
 pub fn shifted(x: F64, exponent: F64) -> F64 {
   // Any shift past these takes every F64 to 0 or infinity, just as they do.
