@@ -2,6 +2,7 @@
 
 import big { Integer }
 import ../src/complex { Complex }
+import ../src/disk { Disk }
 
 // The number `(re + im i) * 2^exponent`.
 pub data Exact { re: Integer, im: Integer, exponent: Int }
@@ -60,4 +61,20 @@ pub fn value_at(coefficients: [Exact], point: Exact) -> Exact {
   var value = Exact.real(0.0)
   for coefficient in coefficients { value = value.times(point).plus(coefficient) }
   value
+}
+
+// Returns -1, 0 or 1 as the distance from a to b is less than the length, equal to it or more.
+pub fn compare_distance(a: Complex, b: Complex, length: Exact) -> Int {
+  if length.re.negative { 1 } else { Exact(a).minus(Exact(b)).compare_abs(length) }
+}
+
+pub fn share_a_point(a: Disk, b: Disk) -> Bool {
+  if a.radius == F64.infinity() or b.radius == F64.infinity() { return true }
+  compare_distance(a.center, b.center, Exact.real(a.radius).plus(Exact.real(b.radius))) <= 0
+}
+
+pub fn contains(outer: Disk, inner: Disk) -> Bool {
+  if outer.radius == F64.infinity() { return true }
+  room = Exact.real(outer.radius).minus(Exact.real(inner.radius))
+  compare_distance(outer.center, inner.center, room) <= 0
 }

@@ -2,6 +2,7 @@
 
 import random { Rng }
 import ../src/complex { Complex }
+import ../src/disk { Disk }
 
 pub fn reals(numbers: [F64]) -> List<Complex> { numbers.map(re => Complex { re }) }
 
@@ -21,4 +22,8 @@ pub fn random_complex(edit rng: Rng, spread: Int) -> Complex {
   re = (2.0 * rng.float() - 1.0).ldexp(rng.between(-spread, spread))
   im = (2.0 * rng.float() - 1.0).ldexp(rng.between(-spread, spread))
   Complex { re, im }
+}
+
+pub fn disk_at(re: F64, im: F64, radius: F64) -> Disk {
+  Disk { center: Complex { re, im }, radius }
 }
