@@ -1,0 +1,69 @@
+// Puts a disk around each guess, so that the disks hold all of the roots.
+//
+// For distinct guesses z_1 to z_n and a leading coefficient a, define the Weierstrass corrections
+//
+//     W_i = p(z_i) / (a * the product of z_i - z_j for each other j)
+//
+// By Lagrange's formula, any root z that isn't a guess has 1 + the sum of W_i / (z - z_i) = 0. Take
+// any positive shares t_i that add up to at most 1. Then |W_i| / |z - z_i| >= t_i for some i, so z
+// is in the disk of radius |W_i| / t_i around z_i. Now shrink every W_i to 0. The roots slide to
+// the guesses without leaving the disks, so any k disks that touch none of the others hold exactly
+// k roots. That stays true if the disks are made larger.
+
+import ./disk { Disk, rounded_up }
+import ./horner { evaluate }
+import ./scaled { Scaled, shifted }
+
+// There's one guess for each root, and none is 0. They don't have to be good ones.
+pub fn disks_around(coefficients: [Scaled], guesses: [Scaled]) -> List<Disk> {
+  corrections = List.filled_by(guesses.size, i => correction_bound(coefficients, guesses, i))
+  var total = 0.0
+  for correction in corrections { total += correction }
+
+  List.filled_by(guesses.size, i => {
+    // The usual share is 1/n for each, which blows up the disks at a multiple root by the whole
+    // degree. Dealing out half by need shrinks those, and at most doubles the ones that are tiny.
+    need = if total.is_finite() { corrections[i] / total } else { 0.0 }
+    share = (1.0 / F64(guesses.size) + need) / 2.0
+
+    // Rounding up also covers the center's move, if it's too small for an F64 to hold exactly.
+    Disk { center: guesses[i].rounded(), radius: rounded_up(corrections[i] / share) }
+  })
+}
+
+// Returns a positive number that's at least |W_index|.
+fn correction_bound(coefficients: [Scaled], guesses: [Scaled], index: Size) -> F64 {
+  here = evaluate(coefficients, guesses[index])
+  leading = coefficients[0]
+  (distances, exponent) = distance_product(guesses, index)
+
+  // Each guess adds under 2 epsilons of rounding error, here and in the sum of the shares.
+  margin = 1.0 + 4.0 * F64(guesses.size + 4) * F64.epsilon()
+  size = margin * (here.value.abs() + here.error) / (leading.mantissa.abs() * distances)
+  rounded_up(shifted(size, here.exponent - leading.exponent - exponent))
+}
+
+// Returns the product of the distances from one guess to the others, as a number and a power of two
+// to multiply it by. It's 0 if two guesses are too close to measure, so the disk is infinite.
+fn distance_product(guesses: [Scaled], index: Size) -> (F64, F64) {
+  guess = guesses[index]
+  var squares = 1.0, squares_exponent = 0.0
+  for at, other in guesses {
+    if at == index { continue }
+
+    unit = max(guess.exponent, other.exponent)
+    square = guess.minus(other, unit).abs_squared()
+    if square < 1e-100 { return (0.0, 0.0) }
+
+    squares *= square
+    squares_exponent += 2.0 * unit
+    if not 1e-100 < squares < 1e100 {
+      // An even power has an exact square root.
+      shift = 2.0 * (squares.log2() / 2.0).round()
+      squares = shifted(squares, -shift)
+      squares_exponent += shift
+    }
+  }
+
+  (squares.sqrt(), squares_exponent / 2.0)
+}
