@@ -1,3 +1,101 @@
 // Finds every complex root of a polynomial, with a disk of uncertainty around each.
+//
+//     roots = polyroots.solve([1.0, -1.2, 0.72], tolerance: 1e-9)  // z^2 - 1.2z + 0.72
+//     for cluster in roots.clusters { Console.print("{cluster.count} near {cluster.center}") }
+//
+// The coefficients are taken to be exact. The disks allow for every rounding in this package, but
+// not for any that went into the coefficients.
 
 pub module
+
+import ./src/aberth { refine }
+import ./src/clusters { clusters_of }
+import ./src/complex
+import ./src/disk
+import ./src/guesses { starting_guesses }
+import ./src/inclusion { disks_around }
+import ./src/scaled { Scaled }
+
+pub type Complex = complex.Complex
+pub type Disk = disk.Disk
+pub type Cluster = clusters.Cluster
+
+pub type Problem =
+  | bad_tolerance
+  // It holds the position of the first such coefficient.
+  | not_finite(Int)
+  | zero_polynomial
+  | root_too_large
+
+Problem is Shown {
+  fn text(self) -> Text {
+    match self {
+      :bad_tolerance => "the tolerance has to be a finite number that's 0 or more"
+      :not_finite(index) => "the coefficient at index {index} isn't finite"
+      :zero_polynomial => "the polynomial is 0, so every number is a root"
+      :root_too_large => "a root is too large for an F64"
+    }
+  }
+}
+
+pub type Roots {
+  pub readonly degree: Size,
+  // How many roots are exactly 0. They're in the clusters too, as disks with a radius of 0.
+  pub readonly zero_count: Size,
+  // From left to right, by the leftmost center of their disks.
+  pub readonly clusters: List<Cluster>,
+  // If this is false, some cluster is wider than was asked for. It still holds its roots.
+  pub readonly meets_tolerance: Bool,
+}
+
+// Finds the roots of a polynomial with real coefficients. See `solve_complex`.
+pub fn solve(coefficients: [F64], tolerance: F64) -> Roots fails Problem {
+  solve_complex(coefficients.map(re => Complex { re }), tolerance)
+}
+
+// Finds the roots of a polynomial, whose coefficients go from the highest power down to the
+// constant. Zeros at the front don't count toward the degree.
+//
+// The roots are refined until each cluster's radius is at most `tolerance * center.abs()`, or can't
+// be made smaller. So a tolerance of 0 asks for the best that can be done.
+pub fn solve_complex(coefficients: [Complex], tolerance: F64) -> Roots fails Problem {
+  if not (tolerance.is_finite() and tolerance >= 0.0) { fail :bad_tolerance }
+  if coefficients.find_where(number => not number.is_finite()) is some(index) {
+    fail :not_finite(index)
+  }
+
+  first = coefficients.find_where(number => not number.is_zero()) else fail :zero_polynomial
+  last = coefficients.find_last_where(number => not number.is_zero()) else fail :zero_polynomial
+
+  // Each zero at the end is a factor of z, and dropping it divides by z with no rounding.
+  zero_count = coefficients.size - 1 - last
+  reduced = coefficients[first..=last].map(number => Scaled(number))
+  var guesses = starting_guesses(reduced)
+
+  // A disk's radius is up to about twice the degree times its guess's last step, so this is nearly
+  // always small enough. If it isn't, go as far as the arithmetic allows.
+  refine(reduced, edit guesses, small_step: tolerance / (4.0 * F64(reduced.size)))
+  if roots_at(reduced, guesses, zero_count, tolerance) is some(roots) {
+    if roots.meets_tolerance or tolerance == 0.0 { return roots }
+  }
+
+  refine(reduced, edit guesses, small_step: 0.0)
+  roots_at(reduced, guesses, zero_count, tolerance) else fail :root_too_large
+}
+
+// Returns what the guesses show about the roots, or none if one is too large for an F64.
+fn roots_at(reduced: [Scaled], guesses: [Scaled], zero_count: Size, tolerance: F64) -> Roots? {
+  var disks = disks_around(reduced, guesses)
+  if disks.any(each => not each.center.is_finite()) { return none }
+
+  disks.grow_by(zero_count, Disk { center: Complex { re: 0.0 }, radius: 0.0 })
+  disks.sort_by(each => (each.center.re, each.center.im))
+  found = clusters_of(disks)
+  meets_tolerance = found.all(cluster => is_within(cluster, tolerance))
+  Roots { degree: disks.size, zero_count, clusters: found, meets_tolerance }
+}
+
+fn is_within(cluster: Cluster, tolerance: F64) -> Bool {
+  // Multiplying first keeps the size of a center near the largest F64 from overflowing.
+  cluster.radius.is_finite() and cluster.radius <= (cluster.center * tolerance).abs()
+}
