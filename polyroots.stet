@@ -15,10 +15,12 @@ import ./src/disk
 import ./src/guesses { starting_guesses }
 import ./src/inclusion { disks_around }
 import ./src/scaled { Scaled }
+import ./src/stability { verdict }
 
 pub type Complex = complex.Complex
 pub type Disk = disk.Disk
 pub type Cluster = clusters.Cluster
+pub type Verdict = stability.Verdict
 
 pub type Problem =
   | bad_tolerance
@@ -46,6 +48,15 @@ pub type Roots {
   pub readonly clusters: List<Cluster>,
   // If this is false, some cluster is wider than was asked for. It still holds its roots.
   pub readonly meets_tolerance: Bool,
+}
+
+// Whether every root is strictly inside the unit circle, as a stable digital filter's poles are.
+pub fn Roots.inside_unit_circle(self) -> Verdict { verdict(@clusters, :unit_circle) }
+
+// Whether every root has a negative real part, as a stable continuous system's poles do.
+pub fn Roots.in_left_half_plane(self) -> Verdict {
+  // A zero root is known exactly, so it settles this even if it shares a cluster.
+  if @zero_count > 0 { :no } else { verdict(@clusters, :left_half_plane) }
 }
 
 // Finds the roots of a polynomial with real coefficients. See `solve_complex`.

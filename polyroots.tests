@@ -91,3 +91,23 @@ test "what's refused" {
 test "a problem says what's wrong" {
   expect "{Problem.not_finite(2)}" == "the coefficient at index 2 isn't finite"
 }
+
+fn verdicts(coefficients: [F64]) -> (Verdict, Verdict) {
+  roots = solve(coefficients, tolerance: 1e-12)
+  (roots.inside_unit_circle(), roots.in_left_half_plane())
+}
+
+test verdicts {
+  [1.0, 1.0, 0.5]           => (:yes, :yes)              // -0.5 + 0.5i and its conjugate
+  [1.0, -1.2, 0.72]         => (:yes, :no)               // 0.6 + 0.6i and its conjugate
+  [1.0, 5.0, 6.0]           => (:no, :yes)               // -2 and -3
+  [1.0, 0.0, 1.0]           => (:undecided, :undecided)  // i and -i
+  [1.0, -2.0, 1.0, -2.0]    => (:no, :no)                // i, -i and 2
+  [1.0, 2.0, 1.0]           => (:undecided, :yes)        // -1, twice
+  [1.0, 0.9999999999999999] => (:yes, :yes)
+  [1.0, 1e-20, 1.0]         => (:undecided, :yes)  // On the circle, 5e-21 left of the axis
+  [1.0, 0.5, 0.0]           => (:yes, :no)         // -0.5 and 0
+  [1e300, 1e-300]           => (:yes, :undecided)  // -1e-600
+  [1e300, 1e-300, 0.0]      => (:yes, :no)         // -1e-600 and 0
+  [3.0]                     => (:yes, :yes)
+}
