@@ -1,0 +1,105 @@
+// Checks the package's answers against exact arithmetic.
+
+import polyroots { Cluster, Complex, Disk, Roots, Verdict }
+import random { Rng }
+import ./counting { count_in_disk, count_in_left_half_plane }
+import ./exact { contains, share_a_point }
+import ./samples { disk_at, random_complex, reals, with_roots }
+
+fn random_tolerance(edit rng: Rng) -> F64 { [0.0, 1e-14, 1e-8, 1e-2, 10.0][rng.below(5)] }
+
+fn is_in(root: Complex, disk: Disk) -> Bool { contains(disk, Disk { center: root, radius: 0.0 }) }
+
+fn bounds(cluster: Cluster) -> Disk { Disk { center: cluster.center, radius: cluster.radius } }
+
+fn agrees(verdict: Verdict, is_stable: Bool) -> Bool {
+  verdict != if is_stable { :no } else { :yes }
+}
+
+fn are_clusters_apart(roots: Roots) -> Bool {
+  every i, cluster in roots.clusters {
+    every other in roots.clusters[..i] {
+      cluster.disks.all(a => other.disks.all(b => not share_a_point(a, b)))
+    }
+  }
+}
+
+// On a grid of quarters, roots often repeat, or lie at 0 or on a boundary. Eight of them multiply
+// out with no rounding, at any of these scales.
+fn random_roots(edit rng: Rng) -> List<Complex> {
+  scale = F64(1).ldexp([0, 0, 0, -120, 120][rng.below(5)])
+  var roots = List<Complex>()
+  for _ in 0..rng.between(1, 8) {
+    fresh = Complex { re: F64(rng.between(-5, 1)), im: F64(rng.between(-4, 4)) } * (scale / 4.0)
+    roots.push(if rng.chance(0.4) and roots.last() is some(last) { last } else { fresh })
+  }
+
+  roots
+}
+
+test "each cluster holds as many known roots as it says, and no verdict is wrong" (seed: u32) {
+  var rng = random.new(seed)
+  known = random_roots(edit rng)
+  roots = polyroots.solve_complex(with_roots(known), random_tolerance(edit rng))
+
+  expect roots.clusters.sum(cluster => cluster.count) == known.size
+  expect roots.zero_count == known.count(root => root.is_zero())
+  expect are_clusters_apart(roots)
+  for cluster in roots.clusters {
+    held = known.filter(root => cluster.disks.any(disk => is_in(root, disk)))
+    expect held.size == cluster.count and held.all(root => is_in(root, bounds(cluster)))
+  }
+
+  expect agrees(roots.inside_unit_circle(), known.all(z => z.re * z.re + z.im * z.im < 1.0))
+  expect agrees(roots.in_left_half_plane(), known.all(z => z.re < 0.0))
+}
+
+test "known roots are all separated, and decided unless one is on the boundary" (seed: u32) {
+  var rng = random.new(seed)
+  known = random_roots(edit rng)
+  roots = polyroots.solve_complex(with_roots(known), tolerance: 1e-2)
+
+  expect roots.meets_tolerance
+  expect roots.clusters.size == Set.of(known.map(root => "{root}")).size
+  expect roots.in_left_half_plane() != :undecided or known.any(z => z.re == 0.0)
+  expect roots.inside_unit_circle() != :undecided or known.any(z => z.abs().is_near(1.0, 0.02))
+}
+
+test "the disks and verdicts for any coefficients agree with an exact count" (seed: u32) {
+  var rng = random.new(seed)
+  spread = [0, 3, 60][rng.below(3)]
+  coefficients = List.filled_by(rng.between(2, 5), _ => random_complex(edit rng, spread))
+  degree = coefficients.size - 1
+  roots = polyroots.solve_complex(coefficients, random_tolerance(edit rng))
+
+  for cluster in roots.clusters {
+    held = count_in_disk(coefficients, bounds(cluster)) else panic("a root is on a disk's edge")
+    expect if cluster.count == 1 { held == 1 } else { held >= cluster.count }
+  }
+
+  in_circle = count_in_disk(coefficients, disk_at(0.0, 0.0, 1.0))
+  expect agrees(roots.inside_unit_circle(), in_circle == degree)
+  expect agrees(roots.in_left_half_plane(), count_in_left_half_plane(coefficients) == degree)
+}
+
+test "a quadratic's disks hold its roots even at the ends of the range" (seed: u32) {
+  var rng = random.new(seed)
+  sizes = [5e-324, 1e-310, 1e-160, 1.0, 1e160, 5e307]
+  coefficients = reals(List.filled_by(3, _ => sizes[rng.below(6)] * [-3.0, 1.0, 2.0][rng.below(3)]))
+  roots = polyroots.solve_complex(coefficients, random_tolerance(edit rng)) catch e {
+    // Both parts of a root are in range if it's within this circle.
+    expect e == :root_too_large
+    expect count_in_disk(coefficients, disk_at(0.0, 0.0, F64.max_value())) != 2
+    return
+  }
+
+  for cluster in roots.clusters {
+    expect count_in_disk(coefficients, bounds(cluster)) == cluster.count
+  }
+}
+
+test "any numbers at all give an answer or a reason" (coefficients: List<Complex>, tolerance: F64) {
+  roots = polyroots.solve_complex(coefficients, tolerance) catch _ { return }
+  expect roots.clusters.all(cluster => cluster.center.is_finite() and cluster.radius >= 0.0)
+  expect are_clusters_apart(roots)
+}
