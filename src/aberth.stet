@@ -5,7 +5,8 @@
 
 import ./complex { Complex }
 import ./horner { Evaluation, evaluate }
-import ./scaled { Scaled }
+import ./inclusion { correction_bound }
+import ./scaled { Scaled, scale_factor }
 
 // A guess stops once the polynomial's value there is within this many times its error bound. Going
 // on would crowd the guesses at a multiple root, which makes their disks larger and not smaller.
@@ -14,22 +15,45 @@ const noise_margin = 16.0
 // The disks need distinct guesses, so none may come this close to another, relative to its size.
 const closest_approach = 1e-20
 
+// Nearly every stray is dealt with in the first round, and one that keeps coming back is left.
+const max_rescues = 4
+
 // Moves the guesses until each takes a step of at most `small_step` times its size, or can't be
 // improved.
 pub fn refine(coefficients: [Scaled], edit guesses: [Scaled], small_step: F64) {
-  var moving = List.filled_by(guesses.size, index => index)
+  var stalled = iterate(coefficients, edit guesses, small_step)
+  for _ in 0..max_rescues {
+    var has_strays = false
+    for index in stalled {
+      if eject_if_stray(coefficients, edit guesses, index) { has_strays = true }
+    }
+
+    if not has_strays { return }
+    stalled = iterate(coefficients, edit guesses, small_step)
+  }
+}
+
+// Returns the indexes of the guesses that stopped because the polynomial's value was mostly noise.
+fn iterate(coefficients: [Scaled], edit guesses: [Scaled], small_step: F64) -> List<Int> {
+  var moving = List.filled_by(guesses.size, index => index), stalled = List<Int>()
   for _ in 0..max_sweeps(guesses.size) {
-    if moving.is_empty() { return }
+    if moving.is_empty() { break }
 
     evaluations = moving.map(index => evaluate(coefficients, guesses[index]))
     var still_moving = List<Int>()
     for at, index in moving {
-      is_settled = advance(edit guesses, index, evaluations[at], max(small_step, F64.epsilon()))
-      if not is_settled { still_moving.push(index) }
+      here = evaluations[at]
+      if here.value.abs() <= noise_margin * here.error {
+        stalled.push(index)
+      } else if not advance(edit guesses, index, here, max(small_step, F64.epsilon())) {
+        still_moving.push(index)
+      }
     }
 
     moving = still_moving
   }
+
+  stalled
 }
 
 // The iteration isn't known to converge from every start, so it has to be cut off somewhere.
@@ -39,18 +63,10 @@ fn max_sweeps(degree: Size) -> Int { 200 + 2 * degree }
 
 // Takes one step with one guess, and returns whether it should be the last.
 fn advance(edit guesses: [Scaled], index: Int, here: Evaluation, small_step: F64) -> Bool {
-  if here.value.abs() <= noise_margin * here.error { return true }
-
   guess = guesses[index]
   pull = repulsion(guess, guesses[..index]) + repulsion(guess, guesses[index + 1..])
   step = here.value * (here.slope - here.value * pull).reciprocal()
-  for share in [1.0, 0.5] {
-    next = Scaled(guess.mantissa - step * share, guess.exponent)
-    if is_usable(next, guesses[..index]) and is_usable(next, guesses[index + 1..]) {
-      guesses[index] = next
-      break
-    }
-  }
+  if not try_step(edit guesses, index, step) { _ = try_step(edit guesses, index, step / 2.0) }
 
   // A close neighbor also makes the step small, so Newton's own step has to be small too.
   limit = small_step * guess.mantissa.abs()
@@ -64,8 +80,32 @@ fn repulsion(guess: Scaled, others: [Scaled]) -> Complex {
   sum
 }
 
-fn is_usable(guess: Scaled, others: [Scaled]) -> Bool {
-  guess.mantissa.is_finite() and not guess.mantissa.is_zero() and others.all(other => {
-    guess.minus(other, guess.exponent).abs_squared() > closest_approach * closest_approach
-  })
+// A multiple root can draw in more guesses than it counts for, and they then all stall in the noise
+// around it, while some other root has none. The sign is a correction that's larger than the gaps
+// between the guesses. One that's thrown clear of the crowd soon finds the root that's free.
+fn eject_if_stray(coefficients: [Scaled], edit guesses: [Scaled], index: Int) -> Bool {
+  guess = guesses[index]
+  (size, exponent) = correction_bound(coefficients, guesses, index)
+  correction = size * scale_factor(exponent - guess.exponent)
+  crowd = count_within(correction, guess, guesses)
+  if crowd < 2 { return false }
+
+  // The crowd's corrections add up to about the distance to that root. Any direction will do.
+  try_step(edit guesses, index, Complex { re: 0.6, im: 0.8 } * (correction * F64(crowd)))
+}
+
+// Subtracts the step from a guess's mantissa, unless that takes it somewhere that it can't be.
+fn try_step(edit guesses: [Scaled], index: Int, step: Complex) -> Bool {
+  next = Scaled(guesses[index].mantissa - step, guesses[index].exponent)
+  is_usable = next.mantissa.is_finite()
+    and not next.mantissa.is_zero()
+    and count_within(closest_approach, next, guesses[..index]) == 0
+    and count_within(closest_approach, next, guesses[index + 1..]) == 0
+  if is_usable { guesses[index] = next }
+  is_usable
+}
+
+// The distance is in units of 2^guess.exponent.
+fn count_within(distance: F64, guess: Scaled, others: [Scaled]) -> Int {
+  others.count(other => guess.minus(other, guess.exponent).abs_squared() <= distance * distance)
 }

@@ -16,7 +16,11 @@ import ./scaled { Scaled, shifted }
 
 // There's one guess for each root, and none is 0. They don't have to be good ones.
 pub fn disks_around(coefficients: [Scaled], guesses: [Scaled]) -> List<Disk> {
-  corrections = List.filled_by(guesses.size, i => correction_bound(coefficients, guesses, i))
+  corrections = List.filled_by(guesses.size, i => {
+    (size, exponent) = correction_bound(coefficients, guesses, i)
+    rounded_up(shifted(size, exponent))
+  })
+
   var total = 0.0
   for correction in corrections { total += correction }
 
@@ -31,8 +35,8 @@ pub fn disks_around(coefficients: [Scaled], guesses: [Scaled]) -> List<Disk> {
   })
 }
 
-// Returns a positive number that's at least |W_index|.
-fn correction_bound(coefficients: [Scaled], guesses: [Scaled], index: Size) -> F64 {
+// Returns a bound on |W_index|, as a number and a power of two to multiply it by.
+pub fn correction_bound(coefficients: [Scaled], guesses: [Scaled], index: Size) -> (F64, F64) {
   here = evaluate(coefficients, guesses[index])
   leading = coefficients[0]
   (distances, exponent) = distance_product(guesses, index)
@@ -40,7 +44,7 @@ fn correction_bound(coefficients: [Scaled], guesses: [Scaled], index: Size) -> F
   // Each guess adds under 2 epsilons of rounding error, here and in the sum of the shares.
   margin = 1.0 + 4.0 * F64(guesses.size + 4) * F64.epsilon()
   size = margin * (here.value.abs() + here.error) / (leading.mantissa.abs() * distances)
-  rounded_up(shifted(size, here.exponent - leading.exponent - exponent))
+  (size, here.exponent - leading.exponent - exponent)
 }
 
 // Returns the product of the distances from one guess to the others, as a number and a power of two

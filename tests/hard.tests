@@ -65,3 +65,16 @@ test "the series for e^z has coefficients from 1 down to 1e-307" {
   roots = polyroots.solve(coefficients, tolerance: 1e-9)
   expect roots.meets_tolerance and roots.clusters.size == 170
 }
+
+test "a root that's repeated many times doesn't keep a guess that another root needs" {
+  // The iteration by itself sends one guess too many to the first root of each.
+  (crowded, many, other, few) = each(
+    (Complex { re: -2.0 }, 16, Complex { re: 2.0 }, 3),
+    (Complex { re: -1.0, im: 1.0 }, 11, Complex { re: 0.0, im: -1.0 }, 2),
+    (Complex { re: 2.0, im: -1.0 }, 12, Complex { re: -2.0 }, 2),
+  )
+
+  coefficients = with_roots(List.filled(many, crowded) + List.filled(few, other))
+  roots = polyroots.solve_complex(coefficients, tolerance: 0.0)
+  expect roots.clusters.map(cluster => cluster.count).sorted() == [few, many]
+}
