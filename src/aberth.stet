@@ -4,7 +4,7 @@
 // Nothing here has to succeed for an answer to be true. Poor guesses only lead to large disks.
 
 import ./complex { Complex }
-import ./horner { Evaluation, evaluate }
+import ./horner { Evaluation, evaluate, evaluate_all }
 import ./inclusion { correction_bound }
 import ./scaled { Scaled, scale_factor }
 
@@ -17,6 +17,9 @@ const closest_approach = 1e-20
 
 // Nearly every stray is dealt with in the first round, and one that keeps coming back is left.
 const max_rescues = 4
+
+// How many F64s fit in a vector.
+const lanes = 4
 
 // Moves the guesses until each takes a step of at most `small_step` times its size, or can't be
 // improved.
@@ -39,7 +42,7 @@ fn iterate(coefficients: [Scaled], edit guesses: [Scaled], small_step: F64) -> L
   for _ in 0..max_sweeps(guesses.size) {
     if moving.is_empty() { break }
 
-    evaluations = moving.map(index => evaluate(coefficients, guesses[index]))
+    evaluations = evaluate_all(coefficients, moving.map(index => guesses[index]))
     var still_moving = List<Int>()
     for at, index in moving {
       here = evaluations[at]
@@ -74,9 +77,21 @@ fn advance(edit guesses: [Scaled], index: Int, here: Evaluation, small_step: F64
 }
 
 // Returns the sum of 1 / (guess - other), with lengths in units of 2^guess.exponent.
-fn repulsion(guess: Scaled, others: [Scaled]) -> Complex {
+simd fn repulsion(guess: Scaled, others: [Scaled]) -> Complex {
+  var re = [0.0; lanes], im = [0.0; lanes], at: Size = 0
+  while at + lanes <= others.size {
+    for k in 0..lanes {
+      term = guess.minus(others[at + k], guess.exponent).reciprocal()
+      re[k] += term.re
+      im[k] += term.im
+    }
+
+    at += lanes
+  }
+
   var sum = Complex { re: 0.0 }
-  for other in others { sum += guess.minus(other, guess.exponent).reciprocal() }
+  for k in 0..lanes { sum += Complex { re: re[k], im: im[k] } }
+  for other in others[at..] { sum += guess.minus(other, guess.exponent).reciprocal() }
   sum
 }
 
@@ -85,7 +100,8 @@ fn repulsion(guess: Scaled, others: [Scaled]) -> Complex {
 // between the guesses. One that's thrown clear of the crowd soon finds the root that's free.
 fn eject_if_stray(coefficients: [Scaled], edit guesses: [Scaled], index: Int) -> Bool {
   guess = guesses[index]
-  (size, exponent) = correction_bound(coefficients, guesses, index)
+  (size, exponent) =
+    correction_bound(coefficients[0], guesses, index, evaluate(coefficients, guess))
   correction = size * scale_factor(exponent - guess.exponent)
   crowd = count_within(correction, guess, guesses)
   if crowd < 2 { return false }
@@ -106,6 +122,16 @@ fn try_step(edit guesses: [Scaled], index: Int, step: Complex) -> Bool {
 }
 
 // The distance is in units of 2^guess.exponent.
-fn count_within(distance: F64, guess: Scaled, others: [Scaled]) -> Int {
-  others.count(other => guess.minus(other, guess.exponent).abs_squared() <= distance * distance)
+simd fn count_within(distance: F64, guess: Scaled, others: [Scaled]) -> Int {
+  var counts = [0; lanes], at: Size = 0
+  while at + lanes <= others.size {
+    for k in 0..lanes { counts[k] += Int(is_within(distance, guess, others[at + k])) }
+    at += lanes
+  }
+
+  counts.sum() + others[at..].count(other => is_within(distance, guess, other))
+}
+
+inline fn is_within(distance: F64, guess: Scaled, other: Scaled) -> Bool {
+  guess.minus(other, guess.exponent).abs_squared() <= distance * distance
 }

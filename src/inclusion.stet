@@ -11,13 +11,14 @@
 // k roots. That stays true if the disks are made larger.
 
 import ./disk { Disk, rounded_up }
-import ./horner { evaluate }
+import ./horner { Evaluation, evaluate_all }
 import ./scaled { Scaled, shifted }
 
 // There's one guess for each root, and none is 0. They don't have to be good ones.
 pub fn disks_around(coefficients: [Scaled], guesses: [Scaled]) -> List<Disk> {
+  evaluations = evaluate_all(coefficients, guesses)
   corrections = List.filled_by(guesses.size, i => {
-    (size, exponent) = correction_bound(coefficients, guesses, i)
+    (size, exponent) = correction_bound(coefficients[0], guesses, i, evaluations[i])
     rounded_up(shifted(size, exponent))
   })
 
@@ -36,9 +37,12 @@ pub fn disks_around(coefficients: [Scaled], guesses: [Scaled]) -> List<Disk> {
 }
 
 // Returns a bound on |W_index|, as a number and a power of two to multiply it by.
-pub fn correction_bound(coefficients: [Scaled], guesses: [Scaled], index: Size) -> (F64, F64) {
-  here = evaluate(coefficients, guesses[index])
-  leading = coefficients[0]
+pub fn correction_bound(
+  leading: Scaled,
+  guesses: [Scaled],
+  index: Size,
+  here: Evaluation,
+) -> (F64, F64) {
   (distances, exponent) = distance_product(guesses, index)
 
   // Each guess adds under 2 epsilons of rounding error, here and in the sum of the shares.
