@@ -8,14 +8,16 @@
 
 pub module
 
+must only panic explicitly
+
 import ./src/aberth { refine }
-import ./src/clusters { clusters_of }
+import ./src/clusters { all_disks, are_apart, clusters_of }
 import ./src/complex
 import ./src/disk
 import ./src/guesses { starting_guesses }
 import ./src/inclusion { disks_around }
 import ./src/scaled { Scaled }
-import ./src/stability { verdict }
+import ./src/stability { follows_from, verdict }
 
 pub type Complex = complex.Complex
 pub type Disk = disk.Disk
@@ -49,18 +51,37 @@ pub type Roots {
   // If this is false, some cluster is wider than was asked for. It still holds its roots.
   pub readonly meets_tolerance: Bool,
 }
+  claim @clusters.sum(cluster => cluster.count) == @degree
+  claim are_apart(@clusters)
+  claim all_disks(@clusters).count(is_origin) >= @zero_count
 
 // Whether every root is strictly inside the unit circle, as a stable digital filter's poles are.
-pub fn Roots.inside_unit_circle(self) -> Verdict { verdict(@clusters, :unit_circle) }
+pub fn Roots.inside_unit_circle(self) -> Verdict {
+  claim follows_from(result, @clusters, :unit_circle)
+
+  verdict(@clusters, :unit_circle)
+}
 
 // Whether every root has a negative real part, as a stable continuous system's poles do.
 pub fn Roots.in_left_half_plane(self) -> Verdict {
+  claim if @zero_count > 0 {
+    result == :no
+  } else {
+    follows_from(result, @clusters, :left_half_plane)
+  }
+
   // A zero root is known exactly, so it settles this even if it shares a cluster.
   if @zero_count > 0 { :no } else { verdict(@clusters, :left_half_plane) }
 }
 
 // Finds the roots of a polynomial with real coefficients. See `solve_complex`.
 pub fn solve(coefficients: [F64], tolerance: F64) -> Roots fails Problem {
+  spec as_complex = coefficients.map(re => Complex { re })
+
+  claim if succeeds { has_shape_of(result, as_complex) }
+  claim if is_valid(as_complex, tolerance) { succeeds or fails :root_too_large } else { fails }
+  claim terminates
+
   solve_complex(coefficients.map(re => Complex { re }), tolerance)
 }
 
@@ -70,6 +91,10 @@ pub fn solve(coefficients: [F64], tolerance: F64) -> Roots fails Problem {
 // The roots are refined until each cluster's radius is at most `tolerance * center.abs()`, or can't
 // be made smaller. So a tolerance of 0 asks for the best that can be done.
 pub fn solve_complex(coefficients: [Complex], tolerance: F64) -> Roots fails Problem {
+  claim if succeeds { has_shape_of(result, coefficients) }
+  claim if is_valid(coefficients, tolerance) { succeeds or fails :root_too_large } else { fails }
+  claim terminates
+
   if not (tolerance.is_finite() and tolerance >= 0.0) { fail :bad_tolerance }
   if coefficients.find_where(number => not number.is_finite()) is some(index) {
     fail :not_finite(index)
@@ -96,6 +121,12 @@ pub fn solve_complex(coefficients: [Complex], tolerance: F64) -> Roots fails Pro
 
 // Returns what the guesses show about the roots, or none if one is too large for an F64.
 fn roots_at(reduced: [Scaled], guesses: [Scaled], zero_count: Size, tolerance: F64) -> Roots? {
+  require reduced.size == guesses.size + 1
+
+  claim if result is some(roots) {
+    roots.degree == guesses.size + zero_count and roots.zero_count == zero_count
+  }
+
   var disks = disks_around(reduced, guesses)
   if disks.any(each => not each.center.is_finite()) { return none }
 
@@ -109,4 +140,30 @@ fn roots_at(reduced: [Scaled], guesses: [Scaled], zero_count: Size, tolerance: F
 fn is_within(cluster: Cluster, tolerance: F64) -> Bool {
   // Multiplying first keeps the size of a center near the largest F64 from overflowing.
   cluster.radius.is_finite() and cluster.radius <= (cluster.center * tolerance).abs()
+}
+
+// The claims above are written in these terms.
+
+spec fn is_origin(each: Disk) -> Bool {
+  each.center.re == 0.0 and each.center.im == 0.0 and each.radius == 0.0
+}
+
+spec fn is_valid(coefficients: [Complex], tolerance: F64) -> Bool {
+  0.0 <= tolerance < F64.infinity()
+    and (every number in coefficients { number.re.is_finite() and number.im.is_finite() })
+    and any power in 0..coefficients.size { has_term(coefficients, power) }
+}
+
+// The degree is the highest power that has a term, and the count of zero roots is the lowest.
+spec fn has_shape_of(roots: Roots, coefficients: [Complex]) -> Bool {
+  has_term(coefficients, roots.degree)
+    and has_term(coefficients, roots.zero_count)
+    and every power in 0..coefficients.size {
+      if has_term(coefficients, power) { roots.zero_count <= power <= roots.degree }
+    }
+}
+
+spec fn has_term(coefficients: [Complex], power: Int) -> Bool {
+  coefficients.get(coefficients.size - 1 - power) is some(number)
+    and (number.re != 0.0 or number.im != 0.0)
 }

@@ -24,6 +24,8 @@ const lanes = 4
 // Moves the guesses until each takes a step of at most `small_step` times its size, or can't be
 // improved.
 pub fn refine(coefficients: [Scaled], edit guesses: [Scaled], small_step: F64) {
+  require coefficients.size == guesses.size + 1
+
   var stalled = iterate(coefficients, edit guesses, small_step)
   for _ in 0..max_rescues {
     var has_strays = false
@@ -38,6 +40,8 @@ pub fn refine(coefficients: [Scaled], edit guesses: [Scaled], small_step: F64) {
 
 // Returns the indexes of the guesses that stopped because the polynomial's value was mostly noise.
 fn iterate(coefficients: [Scaled], edit guesses: [Scaled], small_step: F64) -> List<Int> {
+  claim every index in result { 0 <= index < guesses.size }
+
   var moving = List.filled_by(guesses.size, index => index), stalled = List<Int>()
   for _ in 0..max_sweeps(guesses.size) {
     if moving.is_empty() { break }
@@ -66,6 +70,8 @@ fn max_sweeps(degree: Size) -> Int { 200 + 2 * degree }
 
 // Takes one step with one guess, and returns whether it should be the last.
 fn advance(edit guesses: [Scaled], index: Int, here: Evaluation, small_step: F64) -> Bool {
+  require 0 <= index < guesses.size
+
   guess = guesses[index]
   pull = repulsion(guess, guesses[..index]) + repulsion(guess, guesses[index + 1..])
   step = here.value * (here.slope - here.value * pull).reciprocal()
@@ -99,6 +105,8 @@ simd fn repulsion(guess: Scaled, others: [Scaled]) -> Complex {
 // around it, while some other root has none. The sign is a correction that's larger than the gaps
 // between the guesses. One that's thrown clear of the crowd soon finds the root that's free.
 fn eject_if_stray(coefficients: [Scaled], edit guesses: [Scaled], index: Int) -> Bool {
+  require not coefficients.is_empty(), 0 <= index < guesses.size
+
   guess = guesses[index]
   (size, exponent) =
     correction_bound(coefficients[0], guesses, index, evaluate(coefficients, guess))
@@ -112,6 +120,8 @@ fn eject_if_stray(coefficients: [Scaled], edit guesses: [Scaled], index: Int) ->
 
 // Subtracts the step from a guess's mantissa, unless that takes it somewhere that it can't be.
 fn try_step(edit guesses: [Scaled], index: Int, step: Complex) -> Bool {
+  require 0 <= index < guesses.size
+
   next = Scaled(guesses[index].mantissa - step, guesses[index].exponent)
   is_usable = next.mantissa.is_finite()
     and not next.mantissa.is_zero()

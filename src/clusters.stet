@@ -15,9 +15,11 @@ pub type Cluster {
   pub readonly disks: List<Disk>,
 }
   claim @count == @disks.size and @count >= 1
+  claim is_connected(@disks)
 
 fn Cluster.new(take disks: List<Disk>) -> Cluster {
   require not disks.is_empty()
+  proved require is_connected(disks)
 
   bounds = enclosing(disks)
   Cluster { count: disks.size, center: bounds.center, radius: bounds.radius, disks }
@@ -25,8 +27,21 @@ fn Cluster.new(take disks: List<Disk>) -> Cluster {
 
 // Returns the clusters in the order of their first disks.
 pub fn clusters_of(disks: [Disk]) -> List<Cluster> {
+  claim result.sum(cluster => cluster.count) == disks.size
+  claim is_permutation(all_disks(result), disks)
+  claim are_apart(result)
+
   var clusters = List<Cluster>(), rest = copy disks
-  while not rest.is_empty() { clusters.push(Cluster(take_group(edit rest))) }
+  while not rest.is_empty() {
+    invariant clusters.sum(cluster => cluster.count) + rest.size == disks.size
+    invariant is_permutation(all_disks(clusters) + rest, disks)
+    invariant are_apart(clusters)
+    invariant every cluster in clusters { is_clear_of(cluster.disks, rest) }
+    decreases rest.size
+
+    clusters.push(Cluster(take_group(edit rest)))
+  }
+
   clusters
 }
 
@@ -34,17 +49,43 @@ pub fn clusters_of(disks: [Disk]) -> List<Cluster> {
 fn take_group(edit rest: List<Disk>) -> List<Disk> {
   require not rest.is_empty()
 
+  claim result.size >= 1 and is_permutation(result + rest, old rest)
+  claim is_clear_of(result, rest) and is_connected(result)
+
   var group: List<Disk> = [rest.remove(0)], searched = 0
   while searched < group.size {
-    member = group[searched]
-    var apart = List<Disk>()
-    for disk in rest {
-      if member.overlaps(disk) { group.push(disk) } else { apart.push(disk) }
-    }
+    invariant 0 <= searched <= group.size and group.size >= 1
+    invariant is_permutation(group + rest, old rest)
+    invariant is_clear_of(group[..searched], rest) and is_connected(group)
+    decreases group.size + rest.size - searched
 
-    rest = apart
+    member = group[searched]
+    group.append(rest.filter(disk => member.overlaps(disk)))
+    rest.retain(disk => not member.overlaps(disk))
     searched += 1
   }
 
   group
 }
+
+// No disk overlaps one in a later cluster.
+pub spec fn are_apart(clusters: [Cluster]) -> Bool {
+  every later in 0..clusters.size {
+    every earlier in 0..later { is_clear_of(clusters[earlier].disks, clusters[later].disks) }
+  }
+}
+
+spec fn is_clear_of(these: [Disk], those: [Disk]) -> Bool {
+  every this in these {
+    every that in those { not this.overlaps(that) }
+  }
+}
+
+// Each disk after the first overlaps an earlier one, so none is there without a reason.
+spec fn is_connected(disks: [Disk]) -> Bool {
+  every later in 1..disks.size {
+    any earlier in 0..later { disks[earlier].overlaps(disks[later]) }
+  }
+}
+
+pub spec fn all_disks(clusters: [Cluster]) -> [Disk] { clusters.flat_map(cluster => cluster.disks) }

@@ -19,9 +19,15 @@ data Corner { position: Size, height: F64 }
 
 // Returns one guess for each root. The first and last coefficients aren't 0.
 pub fn starting_guesses(coefficients: [Scaled]) -> List<Scaled> {
+  require not coefficients.is_empty()
+
+  claim result.size == coefficients.size - 1
+
   corners = upper_hull(coefficients.map(coefficient => coefficient.log2_abs()))
   var guesses = List<Scaled>()
   for edge in 1..corners.size {
+    invariant guesses.size == corners[edge - 1].position
+
     (left, right) = (corners[edge - 1], corners[edge])
     count = right.position - left.position
     log2_radius = slope(left, right)
@@ -38,8 +44,14 @@ pub fn starting_guesses(coefficients: [Scaled]) -> List<Scaled> {
 
 // A coefficient of 0 has a height of minus infinity, so any later one removes it.
 fn upper_hull(heights: [F64]) -> List<Corner> {
+  require not heights.is_empty()
+
+  claim spans(result, heights.size)
+
   var corners = List<Corner>()
   for position, height in heights {
+    invariant if position == 0 { corners.is_empty() } else { spans(corners, position) }
+
     next = Corner { position, height }
     while corners is [.., before, last] and slope(before, last) <= slope(before, next) {
       _ = corners.pop()
@@ -53,4 +65,14 @@ fn upper_hull(heights: [F64]) -> List<Corner> {
 
 fn slope(left: Corner, right: Corner) -> F64 {
   (right.height - left.height) / F64(right.position - left.position)
+}
+
+// The corners go from left to right, and from the first position to the last.
+spec fn spans(corners: [Corner], size: Int) -> Bool {
+  corners.size > 0
+    and corners[0].position == 0
+    and corners[corners.size - 1].position == size - 1
+    and every j in 0..corners.size {
+      every i in 0..j { corners[i].position < corners[j].position }
+    }
 }

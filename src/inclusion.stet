@@ -16,6 +16,10 @@ import ./scaled { Scaled, shifted }
 
 // There's one guess for each root, and none is 0. They don't have to be good ones.
 pub fn disks_around(coefficients: [Scaled], guesses: [Scaled]) -> List<Disk> {
+  require coefficients.size == guesses.size + 1
+
+  claim result.size == guesses.size
+
   evaluations = evaluate_all(coefficients, guesses)
   corrections = List.filled_by(guesses.size, i => {
     (size, exponent) = correction_bound(coefficients[0], guesses, i, evaluations[i])
@@ -43,6 +47,8 @@ pub fn correction_bound(
   index: Size,
   here: Evaluation,
 ) -> (F64, F64) {
+  require index < guesses.size
+
   (distances, exponent) = distance_product(guesses, index)
 
   // Each guess adds under 2 epsilons of rounding error, here and in the sum of the shares.
@@ -54,6 +60,8 @@ pub fn correction_bound(
 // Returns the product of the distances from one guess to the others, as a number and a power of two
 // to multiply it by. It's 0 if two guesses are too close to measure, so the disk is infinite.
 fn distance_product(guesses: [Scaled], index: Size) -> (F64, F64) {
+  require index < guesses.size
+
   guess = guesses[index]
   var squares = 1.0, squares_exponent = 0.0
   for at, other in guesses {

@@ -1,7 +1,7 @@
 // Decides from the disks whether all the roots are in a region.
 
 import big { Integer }
-import ./clusters { Cluster }
+import ./clusters { Cluster, all_disks }
 import ./disk { Disk }
 
 // With this many bits after the point, there's room for all 53 digits of any F64.
@@ -16,6 +16,8 @@ pub type Verdict = yes | no | undecided
 pub type Side = inside | outside | crossing
 
 pub fn verdict(clusters: [Cluster], region: Region) -> Verdict {
+  claim follows_from(result, clusters, region)
+
   // One disk that's outside isn't enough for a no, since its cluster's roots may be in the others.
   if clusters.all(cluster => is_all_on(cluster, :inside, region)) {
     :yes
@@ -71,4 +73,35 @@ fn whole_units(number: F64) -> Integer? {
   (fraction, exponent) = number.frexp()
   digits = try Integer.from_float(fraction.ldexp(53))
   digits.shl(exponent - 53 + unit_bits)
+}
+
+// A yes needs every disk to be inside, and a no needs a cluster whose disks are all outside.
+// Anything else is undecided.
+pub spec fn follows_from(answer: Verdict, clusters: [Cluster], region: Region) -> Bool {
+  (answer == :yes) == (every disk in all_disks(clusters) { side(disk, region) == :inside })
+    and (answer == :no) == any cluster in clusters {
+      every disk in cluster.disks { side(disk, region) == :outside }
+    }
+}
+
+// Wherever the roots really are in their clusters' disks, a yes or a no is right. Pick any one root
+// from each cluster, and let `is_in_region` say where those are.
+pub proof fn verdict_is_never_wrong(clusters: [Cluster], region: Region, is_in_region: [Bool]) {
+  require is_in_region.size == clusters.size
+  require every i, cluster in clusters {
+    any disk in cluster.disks {
+      side(disk, region) != if is_in_region[i] { :outside } else { :inside }
+    }
+  }
+
+  claim if verdict(clusters, region) == :yes { is_in_region.all(is_in => is_in) }
+  claim if verdict(clusters, region) == :no { is_in_region.has(false) }
+}
+
+// A disk is inside if its rightmost point is, and outside if its leftmost point is.
+pub proof fn axis_side_is_right(disk: Disk) {
+  require disk.center.re.is_finite(), disk.radius >= 0.0
+
+  claim (side(disk, :left_half_plane) == :inside) == (disk.center.re + disk.radius < 0.0)
+  claim (side(disk, :left_half_plane) == :outside) == (disk.center.re - disk.radius >= 0.0)
 }
