@@ -13,3 +13,7 @@
 4. Disks that overlap are in one cluster.
 5. A "yes" or a "no" about stability is never wrong. If the answer depends on a disk that crosses the boundary, it's "undecided".
 6. Every call ends, with an answer or a reason why there's none.
+
+## Other rules
+- Two disks that miss each other by only a few rounding errors may count as overlapping.
+- If the tolerance and a coefficient are both bad, the tolerance is the one that's reported.
