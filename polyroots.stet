@@ -101,7 +101,7 @@ pub fn solve_complex(coefficients: [Complex], tolerance: F64) -> Roots fails Pro
   }
 
   first = coefficients.find_where(number => not number.is_zero()) else fail :zero_polynomial
-  last = coefficients.find_last_where(number => not number.is_zero()) else fail :zero_polynomial
+  last = coefficients.find_last_where(number => not number.is_zero()) else never
 
   // Each zero at the end is a factor of z, and dropping it divides by z with no rounding.
   zero_count = coefficients.size - 1 - last
