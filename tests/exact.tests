@@ -3,6 +3,7 @@
 import big { Integer }
 import ../src/complex { Complex }
 import ../src/disk { Disk }
+import ../src/scaled { Scaled }
 
 // The number `(re + im i) * 2^exponent`.
 pub data Exact { re: Integer, im: Integer, exponent: Int }
@@ -17,6 +18,11 @@ pub fn Exact.real(number: F64) -> Exact {
   digits = Integer.from_float(fraction.ldexp(53)) else panic("{number} isn't finite")
   zeros = digits.magnitude.trailing_zeros() else 0
   Exact { re: digits.shr(zeros), im: Integer.from_int(0), exponent: exponent - 53 + zeros }
+}
+
+pub fn Exact.of_scaled(number: Scaled) -> Exact {
+  if number.mantissa.is_zero() { return Exact.real(0.0) }
+  Exact(number.mantissa).shifted(Int(number.exponent))
 }
 
 pub fn Exact.is_zero(self) -> Bool { @re.is_zero() and @im.is_zero() }
@@ -53,7 +59,23 @@ pub fn Exact.times(self, other: Exact) -> Exact {
 
 // Returns -1, 0 or 1 as this number is nearer to 0 than the other, as near or further.
 pub fn Exact.compare_abs(self, other: Exact) -> Int {
-  @times(@conjugate()).minus(other.times(other.conjugate())).re.sign()
+  @abs_squared().minus(other.abs_squared()).re.sign()
+}
+
+pub fn Exact.abs_squared(self) -> Exact { @times(@conjugate()) }
+
+// Returns |self / divisor|, rounded up to about 128 bits.
+pub fn Exact.abs_ratio(self, divisor: Exact) -> Exact {
+  if @is_zero() { return self }
+
+  (top, bottom) = (@abs_squared(), divisor.abs_squared())
+  bits = 128 + max(bottom.re.magnitude.bit_length() - top.re.magnitude.bit_length(), 0) / 2
+  square = top.re.magnitude.shl(2 * bits).div_rem(bottom.re.magnitude) else panic("divided by 0")
+  Exact {
+    re: square.quotient.sqrt().to_integer().add_int(1),
+    im: Integer.from_int(0),
+    exponent: @exponent - divisor.exponent - bits,
+  }
 }
 
 // Like the package, these take a polynomial's coefficients from the highest power down.
@@ -77,4 +99,10 @@ pub fn contains(outer: Disk, inner: Disk) -> Bool {
   if outer.radius == F64.infinity() { return true }
   room = Exact.real(outer.radius).minus(Exact.real(inner.radius))
   compare_distance(outer.center, inner.center, room) <= 0
+}
+
+test "a ratio is rounded up, and only just" {
+  ratio = Exact(Complex { re: 3.0, im: -4.0 }).abs_ratio(Exact.real(-0.25))
+  excess = ratio.minus(Exact.real(20.0))
+  expect not excess.re.negative and excess.compare_abs(Exact.real(1e-36)) < 0
 }
