@@ -78,7 +78,10 @@ pub fn Roots.in_left_half_plane(self) -> Verdict {
 pub fn solve(coefficients: [F64], tolerance: F64) -> Roots fails Problem {
   spec as_complex = coefficients.map(re => Complex { re })
 
-  claim if succeeds { has_shape_of(result, as_complex) }
+  claim if succeeds {
+    has_shape_of(result, as_complex) and reports_tolerance(result, tolerance)
+  }
+
   claim if is_valid(as_complex, tolerance) { succeeds or fails :root_too_large } else { fails }
   claim terminates
 
@@ -91,7 +94,10 @@ pub fn solve(coefficients: [F64], tolerance: F64) -> Roots fails Problem {
 // The roots are refined until each cluster's radius is at most `tolerance * center.abs()`, or can't
 // be made smaller. So a tolerance of 0 asks for the best that can be done.
 pub fn solve_complex(coefficients: [Complex], tolerance: F64) -> Roots fails Problem {
-  claim if succeeds { has_shape_of(result, coefficients) }
+  claim if succeeds {
+    has_shape_of(result, coefficients) and reports_tolerance(result, tolerance)
+  }
+
   claim if is_valid(coefficients, tolerance) { succeeds or fails :root_too_large } else { fails }
   claim terminates
 
@@ -127,6 +133,8 @@ fn roots_at(reduced: [Scaled], guesses: [Scaled], zero_count: Size, tolerance: F
     roots.degree == guesses.size + zero_count and roots.zero_count == zero_count
   }
 
+  claim if result is some(roots) { reports_tolerance(roots, tolerance) }
+
   var disks = disks_around(reduced, guesses)
   if disks.any(each => not each.center.is_finite()) { return none }
 
@@ -138,14 +146,25 @@ fn roots_at(reduced: [Scaled], guesses: [Scaled], zero_count: Size, tolerance: F
 }
 
 fn is_within(cluster: Cluster, tolerance: F64) -> Bool {
-  // Multiplying first keeps the size of a center near the largest F64 from overflowing.
-  cluster.radius.is_finite() and cluster.radius <= (cluster.center * tolerance).abs()
+  // The size of a center near the largest F64 can overflow, and multiplying first avoids that. But
+  // it rounds differently from the test that callers are told of, so it's only for that case.
+  size = cluster.center.abs()
+  allowed = if size.is_finite() { tolerance * size } else { (cluster.center * tolerance).abs() }
+  cluster.radius.is_finite() and cluster.radius <= allowed
 }
 
 // The claims above are written in these terms.
 
 spec fn is_origin(each: Disk) -> Bool {
   each.center.re == 0.0 and each.center.im == 0.0 and each.radius == 0.0
+}
+
+// This says nothing if a center's distance from 0 overflows.
+spec fn reports_tolerance(roots: Roots, tolerance: F64) -> Bool {
+  (any cluster in roots.clusters { not cluster.center.abs().is_finite() })
+    or roots.meets_tolerance == every cluster in roots.clusters {
+      cluster.radius.is_finite() and cluster.radius <= tolerance * cluster.center.abs()
+    }
 }
 
 spec fn is_valid(coefficients: [Complex], tolerance: F64) -> Bool {

@@ -1,4 +1,4 @@
-import ./tests/samples { reals, with_roots }
+import ./tests/samples { disk_at, reals, with_roots }
 
 fn Roots.counts(self) -> List<Int> { @clusters.map(cluster => Int(cluster.count)) }
 
@@ -110,4 +110,9 @@ test verdicts {
   [1e300, 1e-300]           => (:yes, :undecided)  // -1e-600
   [1e300, 1e-300, 0.0]      => (:yes, :no)         // -1e-600 and 0
   [3.0]                     => (:yes, :yes)
+}
+
+test "an infinite disk meets no tolerance" {
+  [cluster] = clusters_of([disk_at(1e300, 0.0, F64.infinity())]) else panic("one disk was given")
+  expect not is_within(cluster, F64.max_value())
 }

@@ -1,0 +1,72 @@
+// Checks `meets_tolerance` as a caller would, from the clusters that come with it.
+
+import polyroots { Cluster, Complex, Roots }
+import random
+import ./samples { random_complex, reals, with_roots }
+
+fn width(cluster: Cluster) -> F64 { cluster.radius / cluster.center.abs() }
+
+fn widest(roots: Roots) -> F64 {
+  roots.clusters.map(width).max() else panic("there are no roots")
+}
+
+test "one cluster that's too wide misses the tolerance, wherever it comes" {
+  crowded = each(-3.0, 1.0, 3.0)
+  roots = polyroots.solve_complex(with_roots(reals([crowded; 6]) + reals([-2.0, 2.0])), 1e-9)
+  expect roots.clusters.count(cluster => width(cluster) <= 1e-9) == 2
+  expect not roots.meets_tolerance
+}
+
+test "a tolerance is met if it's just above the best width, and missed if it's just below" {
+  coefficients = with_roots(List.filled(each(3..7), Complex { re: 3.0, im: -4.0 }))
+  best = widest(polyroots.solve_complex(coefficients, 0.0))
+  expect polyroots.solve_complex(coefficients, 1.0001 * best).meets_tolerance
+  expect not polyroots.solve_complex(coefficients, 0.9999 * best).meets_tolerance
+}
+
+test "the flag agrees with the documented test to the last digit" (seed: u32) {
+  var rng = random.new(seed)
+  scale = [1.0, 1e300, 1e-300, 1e-310][rng.below(4)]
+  coefficients = [random_complex(edit rng, 1), random_complex(edit rng, 1) * scale]
+  best = widest(polyroots.solve_complex(coefficients, 0.0))
+  for tolerance in [0.95 * best, best.nextafter(0.0), best, best.nextafter(1.0), 1.05 * best] {
+    roots = polyroots.solve_complex(coefficients, tolerance)
+    cluster = roots.clusters[0]
+    expect roots.meets_tolerance == (cluster.radius <= tolerance * cluster.center.abs())
+  }
+}
+
+test "a cluster that's exactly as wide as the tolerance meets it" {
+  // Scaling this center before taking its size would round the other way.
+  coefficients = [Complex { re: 3.0 }, Complex { re: 1.0, im: 3.0 }]
+  best = widest(polyroots.solve_complex(coefficients, 0.0))
+  expect polyroots.solve_complex(coefficients, best).meets_tolerance
+}
+
+test "a root whose distance from 0 overflows can still miss the tolerance" {
+  coefficients = [Complex { re: 0.7 }, Complex { re: 1.2e308, im: 1.1e308 }]
+  roots = polyroots.solve_complex(coefficients, 0.0)
+  cluster = roots.clusters[0]
+  expect cluster.center.abs() == F64.infinity() and not roots.meets_tolerance
+
+  best = (cluster.radius / 2.0) / (cluster.center / 2.0).abs()
+  expect polyroots.solve_complex(coefficients, 1.0001 * best).meets_tolerance
+  expect not polyroots.solve_complex(coefficients, 0.9999 * best).meets_tolerance
+}
+
+test "a tolerance is only missed if refining all the way would miss it too" (seed: u32) {
+  var rng = random.new(seed)
+  crowded = Complex { re: F64(rng.between(1, 3)), im: F64(rng.between(-2, 2)) }
+  coefficients = with_roots(List.filled(rng.between(2, 6), crowded) + reals([-1.0]))
+  best = widest(polyroots.solve_complex(coefficients, 0.0))
+  for tolerance in [1e-12, 1e-9, 1e-6, 1e-3, 0.1, 1.0, 10.0] {
+    // Guesses that stop and start again stall in other places, so their disks differ a little.
+    if tolerance >= 4.0 * best {
+      expect polyroots.solve_complex(coefficients, tolerance).meets_tolerance
+    }
+  }
+}
+
+test "a loose tolerance is met even if the first round of refining stops too soon" {
+  expect polyroots.solve(List.filled(each(9..14), 1.0), 10.0).meets_tolerance
+}
