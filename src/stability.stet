@@ -1,11 +1,11 @@
 // Decides from the disks whether all the roots are in a region.
 
-import big { Integer }
 import ./clusters { Cluster, all_disks }
 import ./disk { Disk }
-
-// With this many bits after the point, there's room for all 53 digits of any F64.
-const unit_bits = 1200
+import ./geometry {
+  is_bounded, is_inside_circle, is_left_of_axis, is_outside_circle, is_right_of_axis,
+}
+import ./units { negation_is_exact, order_is_exact, whole_units }
 
 // Neither region includes its boundary.
 pub type Region = unit_circle | left_half_plane
@@ -40,6 +40,14 @@ pub fn side(disk: Disk, region: Region) -> Side {
 }
 
 fn side_of_imaginary_axis(disk: Disk) -> Side {
+  claim if is_bounded(disk) and disk.radius >= 0.0 {
+    (result == :inside) == is_left_of_axis(disk) and (result == :outside) == is_right_of_axis(disk)
+  } by {
+    negation_is_exact(disk.center.re)
+    order_is_exact(disk.radius, -disk.center.re)
+    order_is_exact(disk.center.re, disk.radius)
+  }
+
   if disk.radius < -disk.center.re {
     :inside
   } else if disk.radius <= disk.center.re {
@@ -52,27 +60,23 @@ fn side_of_imaginary_axis(disk: Disk) -> Side {
 // This compares the squares of the lengths in whole numbers. Floats would round, and even
 // math.ExactSum loses products that are very large or very small.
 fn side_of_unit_circle(disk: Disk) -> Side {
-  // A disk that isn't finite could be anywhere.
-  re = whole_units(disk.center.re) else return :crossing
-  im = whole_units(disk.center.im) else return :crossing
-  radius = whole_units(disk.radius) else return :crossing
+  claim (result == :inside) == is_inside_circle(disk)
+  claim if disk.radius >= 0.0 { (result == :outside) == is_outside_circle(disk) }
 
-  one = Integer.from_int(1).shl(unit_bits)
-  distance_squared = re.pow(2).add(im.pow(2))
-  if disk.radius < 1.0 and distance_squared.compare(one.sub(radius).pow(2)) < 0 {
+  // A disk that isn't finite could be anywhere.
+  if not (disk.center.is_finite() and disk.radius.is_finite()) { return :crossing }
+
+  (re, im) = (whole_units(disk.center.re), whole_units(disk.center.im))
+  (one, radius) = (whole_units(1.0), whole_units(disk.radius))
+  (inner, outer) = (one.sub(radius), one.add(radius))
+  distance_squared = re.mul(re).add(im.mul(im))
+  if inner.sign() > 0 and distance_squared.compare(inner.mul(inner)) < 0 {
     :inside
-  } else if distance_squared.compare(one.add(radius).pow(2)) >= 0 {
+  } else if distance_squared.compare(outer.mul(outer)) >= 0 {
     :outside
   } else {
     :crossing
   }
-}
-
-// Returns exactly `number * 2^unit_bits`, or none if the number isn't finite.
-fn whole_units(number: F64) -> Integer? {
-  (fraction, exponent) = number.frexp()
-  digits = try Integer.from_float(fraction.ldexp(53))
-  digits.shl(exponent - 53 + unit_bits)
 }
 
 // A yes needs every disk to be inside, and a no needs a cluster whose disks are all outside.

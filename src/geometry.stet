@@ -1,0 +1,30 @@
+// What it means for a disk to be somewhere, with no rounding. The claims are written in these
+// terms, which share nothing with the code that they judge.
+
+import ./complex { Complex }
+import ./disk { Disk }
+import ./units { units }
+
+// A disk that isn't bounded could be anywhere.
+pub spec fn is_bounded(disk: Disk) -> Bool {
+  disk.center.re.is_finite() and disk.center.im.is_finite() and disk.radius.is_finite()
+}
+
+pub spec fn square(length: Int) -> Int { length * length }
+
+// |center| + radius < 1
+pub spec fn is_inside_circle(disk: Disk) -> Bool {
+  room = units(1.0) - units(disk.radius)
+  is_bounded(disk) and room > 0 and size_squared(disk.center) < square(room)
+}
+
+// |center| - radius >= 1
+pub spec fn is_outside_circle(disk: Disk) -> Bool {
+  is_bounded(disk) and size_squared(disk.center) >= square(units(1.0) + units(disk.radius))
+}
+
+pub spec fn is_left_of_axis(disk: Disk) -> Bool { units(disk.center.re) + units(disk.radius) < 0 }
+
+pub spec fn is_right_of_axis(disk: Disk) -> Bool { units(disk.center.re) - units(disk.radius) >= 0 }
+
+spec fn size_squared(number: Complex) -> Int { square(units(number.re)) + square(units(number.im)) }
