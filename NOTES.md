@@ -15,5 +15,5 @@
 6. Every call ends, with an answer or a reason why there's none.
 
 ## Other rules
-- Two disks that miss each other by only a few rounding errors may count as overlapping.
+- Two disks overlap if they share a point, even if they only touch. Two that miss each other don't, however narrowly.
 - If the tolerance and a coefficient are both bad, the tolerance is the one that's reported.

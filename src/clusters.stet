@@ -2,6 +2,7 @@
 
 import ./complex { Complex }
 import ./disk { Disk, enclosing }
+import ./geometry { do_meet }
 
 // Roots that couldn't be separated from each other, or one root by itself.
 pub type Cluster {
@@ -60,8 +61,12 @@ fn take_group(edit rest: List<Disk>) -> List<Disk> {
     decreases group.size + rest.size - searched
 
     member = group[searched]
-    group.append(rest.filter(disk => member.overlaps(disk)))
-    rest.retain(disk => not member.overlaps(disk))
+    touching = rest.filter(disk => member.overlaps(disk))
+    if not touching.is_empty() {
+      group.append(touching)
+      rest.retain(disk => not member.overlaps(disk))
+    }
+
     searched += 1
   }
 
@@ -77,14 +82,14 @@ pub spec fn are_apart(clusters: [Cluster]) -> Bool {
 
 spec fn is_clear_of(these: [Disk], those: [Disk]) -> Bool {
   every this in these {
-    every that in those { not this.overlaps(that) }
+    every that in those { not do_meet(this, that) }
   }
 }
 
 // Each disk after the first overlaps an earlier one, so none is there without a reason.
 spec fn is_connected(disks: [Disk]) -> Bool {
   every later in 1..disks.size {
-    any earlier in 0..later { disks[earlier].overlaps(disks[later]) }
+    any earlier in 0..later { do_meet(disks[earlier], disks[later]) }
   }
 }
 

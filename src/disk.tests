@@ -17,7 +17,7 @@ test "overlaps at the ends of the range" {
   expect disk_at(0.0, 0.0, 0.0).overlaps(disk_at(0.0, 0.0, 0.0))
 }
 
-test "rounding never hides an overlap" (seed: u32) {
+test "rounding never hides an overlap, or makes one up" (seed: u32) {
   var rng = random.new(seed)
   scale = [1.0, 1e-320, 1e-200, 1e300][rng.below(4)]
   (here, there) = (random_complex(edit rng, 2) * scale, random_complex(edit rng, 2) * scale)
@@ -26,7 +26,14 @@ test "rounding never hides an overlap" (seed: u32) {
   distance = (here - there).abs()
   a = Disk { center: here, radius: distance * rng.float() }
   b = Disk { center: there, radius: distance - a.radius }
-  expect a.overlaps(b) or not share_a_point(a, b)
+  expect a.overlaps(b) == share_a_point(a, b)
+}
+
+test "disks that are as small as the gaps between F64s overlap just when they touch" {
+  (gap, place) = (F64.epsilon(), each(1.0, -1.5))
+  a = disk_at(place, place, gap * each(0.0, 0.5, 0.99, 2.5))
+  b = disk_at(place + gap * F64(each(0..6)), place + gap * each(0.0, 4.0), gap * each(0.5, 2.5))
+  expect a.overlaps(b) == share_a_point(a, b) and b.overlaps(a) == share_a_point(a, b)
 }
 
 test "an enclosing disk contains every disk" (seed: u32) {

@@ -10,7 +10,19 @@ pub spec fn is_bounded(disk: Disk) -> Bool {
   disk.center.re.is_finite() and disk.center.im.is_finite() and disk.radius.is_finite()
 }
 
-pub spec fn square(length: Int) -> Int { length * length }
+pub spec fn square(length: Int) -> Int {
+  claim result >= 0
+
+  length * length
+}
+
+// The distance between the centers is at most the sum of the radii.
+pub spec fn do_meet(a: Disk, b: Disk) -> Bool {
+  across = units(a.center.re) - units(b.center.re)
+  up = units(a.center.im) - units(b.center.im)
+  reach = units(a.radius) + units(b.radius)
+  not is_bounded(a) or not is_bounded(b) or square(across) + square(up) <= square(reach)
+}
 
 // |center| + radius < 1
 pub spec fn is_inside_circle(disk: Disk) -> Bool {
@@ -28,3 +40,15 @@ pub spec fn is_left_of_axis(disk: Disk) -> Bool { units(disk.center.re) + units(
 pub spec fn is_right_of_axis(disk: Disk) -> Bool { units(disk.center.re) - units(disk.radius) >= 0 }
 
 spec fn size_squared(number: Complex) -> Int { square(units(number.re)) + square(units(number.im)) }
+
+pub proof fn squares_keep_order(a: Int, b: Int) {
+  claim (a.abs() < b.abs()) == (square(a) < square(b))
+}
+
+pub proof fn straight_is_shortest(across: Int, up: Int, length: Int) {
+  require across.abs() + up.abs() <= length
+
+  claim square(across) + square(up) <= square(length)
+
+  squares_keep_order(length, across.abs() + up.abs())
+}

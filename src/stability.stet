@@ -64,7 +64,7 @@ fn side_of_unit_circle(disk: Disk) -> Side {
   claim if disk.radius >= 0.0 { (result == :outside) == is_outside_circle(disk) }
 
   // A disk that isn't finite could be anywhere.
-  if not (disk.center.is_finite() and disk.radius.is_finite()) { return :crossing }
+  if not disk.is_finite() { return :crossing }
 
   (re, im) = (whole_units(disk.center.re), whole_units(disk.center.im))
   (one, radius) = (whole_units(1.0), whole_units(disk.radius))

@@ -26,6 +26,26 @@ pub fn whole_units(number: F64) -> Integer {
   Integer.from_int(digits).shl(shift)
 }
 
+// A number's last digit is worth 2^level units.
+pub inline fn level_of(number: F64) -> Int { split(number).1 }
+
+// Returns the number in steps of 2^level units, rounded down.
+pub inline fn coarse_units(number: F64, level: Int) -> Int {
+  require level_of(number) <= level
+
+  claim result * power(2, level) <= units(number) < (result + 1) * power(2, level)
+  claim -(1 << 53) <= result <= 1 << 53
+
+  (digits, shift) = split(number)
+  dropped = min(level - shift, 53)
+  proof big.exponents_add(2, shift, level - shift)
+  proof big.power_of_two_is_shift(dropped)
+  proof big.power_of_two_is_monotonic(dropped, level - shift)
+  spec steps = digits >> dropped
+  prove steps * power(2, level - shift) <= digits < (steps + 1) * power(2, level - shift)
+  digits >> dropped
+}
+
 // Returns a number's digits, and the power of two that turns them into units.
 inline fn split(number: F64) -> (Int, Int) {
   claim result.0 * power(2, result.1) == units(number)
