@@ -3,6 +3,7 @@
 import ./complex { Complex }
 import ./disk { Disk, enclosing }
 import ./geometry { do_meet }
+import ./points { Point, disks_with_a_common_point_meet, holds }
 
 // Roots that couldn't be separated from each other, or one root by itself.
 pub type Cluster {
@@ -94,3 +95,14 @@ spec fn is_connected(disks: [Disk]) -> Bool {
 }
 
 pub spec fn all_disks(clusters: [Cluster]) -> [Disk] { clusters.flat_map(cluster => cluster.disks) }
+
+// No point is in two clusters, so no root can be counted by both.
+pub proof fn no_point_is_shared(clusters: [Cluster], earlier: Size, later: Size, point: Point) {
+  require are_apart(clusters), earlier < later < clusters.size
+
+  claim every a in clusters[earlier].disks {
+    every b in clusters[later].disks { not (holds(a, point) and holds(b, point)) }
+  } by {
+    disks_with_a_common_point_meet(a, b, point)
+  }
+}

@@ -5,6 +5,9 @@ import ./disk { Disk }
 import ./geometry {
   is_bounded, is_inside_circle, is_left_of_axis, is_outside_circle, is_right_of_axis,
 }
+import ./points {
+  Point, axis_sides_cover_every_point, circle_sides_cover_every_point, holds, is_in_unit_circle,
+}
 import ./units { negation_is_exact, order_is_exact, whole_units }
 
 // Neither region includes its boundary.
@@ -108,4 +111,56 @@ pub proof fn axis_side_is_right(disk: Disk) {
 
   claim (side(disk, :left_half_plane) == :inside) == (disk.center.re + disk.radius < 0.0)
   claim (side(disk, :left_half_plane) == :outside) == (disk.center.re - disk.radius >= 0.0)
+}
+
+pub spec fn is_in(point: Point, region: Region) -> Bool {
+  match region {
+    :unit_circle => is_in_unit_circle(point)
+    :left_half_plane => point.re < 0
+  }
+}
+
+// Every point of a disk that's called inside is in the region, and none of one called outside is.
+pub proof fn side_covers_every_point(disk: Disk, region: Region, point: Point) {
+  claim if holds(disk, point) {
+    side(disk, region) != if is_in(point, region) { :outside } else { :inside }
+  }
+
+  if holds(disk, point) and is_bounded(disk) {
+    circle_sides_cover_every_point(disk, point)
+    axis_sides_cover_every_point(disk, point)
+  }
+}
+
+// A system is never called stable while any point of any disk is out of the region.
+pub proof fn yes_covers_every_point(clusters: [Cluster], region: Region, point: Point) {
+  claim if verdict(clusters, region) == :yes and not is_in(point, region) {
+    every disk in all_disks(clusters) { not holds(disk, point) }
+  }
+
+  prove every disk in all_disks(clusters) {
+    if holds(disk, point) and side(disk, region) == :inside { is_in(point, region) }
+  } by {
+    side_covers_every_point(disk, region, point)
+  }
+}
+
+// Nor is one called unstable while each cluster has a point in the region.
+pub proof fn no_covers_every_point(clusters: [Cluster], region: Region, points: [Point]) {
+  require points.size == clusters.size
+  require every i, cluster in clusters {
+    any disk in cluster.disks { holds(disk, points[i]) }
+  }
+
+  claim if verdict(clusters, region) == :no {
+    any point in points { not is_in(point, region) }
+  }
+
+  prove every i, cluster in clusters {
+    every disk in cluster.disks {
+      if holds(disk, points[i]) and side(disk, region) == :outside { not is_in(points[i], region) }
+    }
+  } by {
+    side_covers_every_point(disk, region, points[i])
+  }
 }
