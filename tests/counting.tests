@@ -2,7 +2,7 @@
 // method in common with the package. The numbers double in length at each step, so it's only for
 // low degrees.
 
-import ./exact { Exact }
+import ./exact { Exact, product }
 import ./samples { disk_at, reals, with_roots }
 import ../src/complex { Complex }
 import ../src/disk { Disk }
@@ -51,15 +51,6 @@ fn substituted(coefficients: [Complex], top: [Exact], bottom: [Exact]) -> List<E
   }
 
   sum
-}
-
-fn product(a: [Exact], b: [Exact]) -> List<Exact> {
-  var terms = List.filled(a.size + b.size - 1, Exact.real(0.0))
-  for i, x in a {
-    for j, y in b { terms[i + j] = terms[i + j].plus(x.times(y)) }
-  }
-
-  terms
 }
 
 test "the counts are right for roots that are known" {

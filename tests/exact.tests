@@ -1,4 +1,4 @@
-// Complex arithmetic with no rounding at all, for the tests to compare the package with.
+// Complex arithmetic for the tests to compare the package with. It only rounds where it says so.
 
 import big { Integer }
 import ../src/complex { Complex }
@@ -78,11 +78,43 @@ pub fn Exact.abs_ratio(self, divisor: Exact) -> Exact {
   }
 }
 
+// Rounds each part down, to this many bits after the point.
+pub fn Exact.truncated(self, bits: Int) -> Exact {
+  dropped = max(-bits - @exponent, 0)
+  Exact { re: @re.shr(dropped), im: @im.shr(dropped), exponent: @exponent + dropped }
+}
+
+// Rounds in the same way.
+pub fn Exact.divided_by(self, divisor: Exact, bits: Int) -> Exact {
+  (top, bottom) = (@times(divisor.conjugate()), divisor.abs_squared())
+  shift = max(top.exponent - bottom.exponent + bits, 0)
+  re = top.re.shl(shift).div_rem_floor(bottom.re) else panic("divided by 0")
+  im = top.im.shl(shift).div_rem_floor(bottom.re) else panic("divided by 0")
+  exponent = top.exponent - bottom.exponent - shift
+  Exact { re: re.quotient, im: im.quotient, exponent }.truncated(bits)
+}
+
+// Rounds each part to an F64.
+pub fn Exact.rounded(self) -> Complex {
+  re = @re.to_float() else panic("the number is too long")
+  im = @im.to_float() else panic("the number is too long")
+  Complex { re: re.ldexp(@exponent), im: im.ldexp(@exponent) }
+}
+
 // Like the package, these take a polynomial's coefficients from the highest power down.
 pub fn value_at(coefficients: [Exact], point: Exact) -> Exact {
   var value = Exact.real(0.0)
   for coefficient in coefficients { value = value.times(point).plus(coefficient) }
   value
+}
+
+pub fn product(a: [Exact], b: [Exact]) -> List<Exact> {
+  var terms = List.filled(a.size + b.size - 1, Exact.real(0.0))
+  for i, x in a {
+    for j, y in b { terms[i + j] = terms[i + j].plus(x.times(y)) }
+  }
+
+  terms
 }
 
 // Returns -1, 0 or 1 as the distance from a to b is less than the length, equal to it or more.
