@@ -1,5 +1,6 @@
 // Disks in the complex plane. Wherever rounding matters, it's toward a larger disk.
 
+import big { Integer }
 import ./complex { Complex }
 import ./geometry { do_meet, is_bounded, square, squares_keep_order, straight_is_shortest }
 import ./units { coarse_units, level_of, units, whole_units }
@@ -39,7 +40,17 @@ fn do_exactly_overlap(a: Disk, b: Disk) -> Bool {
   across = whole_units(a.center.re).sub(whole_units(b.center.re))
   up = whole_units(a.center.im).sub(whole_units(b.center.im))
   reach = whole_units(a.radius).add(whole_units(b.radius))
-  across.mul(across).add(up.mul(up)).compare(reach.mul(reach)) <= 0
+  compare_length(across, up, reach) <= 0
+}
+
+// Returns -1, 0 or 1 as a line that goes across and up is shorter than |length|, as long or longer.
+pub fn compare_length(across: Integer, up: Integer, length: Integer) -> Int {
+  spec line_squared = square(across.value()) + square(up.value())
+
+  claim (result < 0) == (line_squared < square(length.value()))
+  claim (result > 0) == (line_squared > square(length.value()))
+
+  across.mul(across).add(up.mul(up)).compare(length.mul(length))
 }
 
 // The two quick tests count in steps of the largest number's last digit, so each number is off by

@@ -1,9 +1,10 @@
 // Decides from the disks whether all the roots are in a region.
 
 import ./clusters { Cluster, all_disks }
-import ./disk { Disk }
+import ./disk { Disk, compare_length }
 import ./geometry {
-  is_bounded, is_inside_circle, is_left_of_axis, is_outside_circle, is_right_of_axis,
+  is_bounded, is_inside_circle, is_left_of_axis, is_outside_circle, is_right_of_axis, square,
+  squares_keep_order,
 }
 import ./points {
   Point, axis_sides_cover_every_point, circle_sides_cover_every_point, holds, is_in_unit_circle,
@@ -72,10 +73,17 @@ fn side_of_unit_circle(disk: Disk) -> Side {
   (re, im) = (whole_units(disk.center.re), whole_units(disk.center.im))
   (one, radius) = (whole_units(1.0), whole_units(disk.radius))
   (inner, outer) = (one.sub(radius), one.add(radius))
-  distance_squared = re.mul(re).add(im.mul(im))
-  if inner.sign() > 0 and distance_squared.compare(inner.mul(inner)) < 0 {
+
+  // No disk is both inside and outside.
+  prove if disk.radius >= 0.0 { square(inner.value()) <= square(outer.value()) } by {
+    order_is_exact(0.0, 1.0)
+    order_is_exact(disk.radius, 0.0)
+    squares_keep_order(outer.value(), inner.value())
+  }
+
+  if inner.sign() > 0 and compare_length(re, im, inner) < 0 {
     :inside
-  } else if distance_squared.compare(outer.mul(outer)) >= 0 {
+  } else if compare_length(re, im, outer) >= 0 {
     :outside
   } else {
     :crossing
