@@ -49,6 +49,4 @@ pub proof fn straight_is_shortest(across: Int, up: Int, length: Int) {
   require across.abs() + up.abs() <= length
 
   claim square(across) + square(up) <= square(length)
-
-  squares_keep_order(length, across.abs() + up.abs())
 }

@@ -103,6 +103,8 @@ proof fn triangle_inequality(x: Int, y: Int, first: Int, u: Int, v: Int, second:
   prove square(dot) + square(x * v - y * u) == product
   prove product <= square(first) * square(second)
   squares_keep_order(first * second, dot)
+
+  // Multiplying out the squares in the claims leaves just this.
   prove dot <= first * second
 }
 
@@ -114,5 +116,6 @@ proof fn scaling_keeps_order(scale: Int, x: Int, y: Int, length: Int) {
 
   claim (scaled < 0) == (excess < 0) and (scaled > 0) == (excess > 0)
 
+  // A positive factor keeps the sign.
   prove scaled == square(scale) * excess
 }

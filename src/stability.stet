@@ -76,9 +76,7 @@ fn side_of_unit_circle(disk: Disk) -> Side {
 
   // No disk is both inside and outside.
   prove if disk.radius >= 0.0 { square(inner.value()) <= square(outer.value()) } by {
-    order_is_exact(0.0, 1.0)
     order_is_exact(disk.radius, 0.0)
-    squares_keep_order(outer.value(), inner.value())
   }
 
   if inner.sign() > 0 and compare_length(re, im, inner) < 0 {

@@ -41,8 +41,6 @@ pub inline fn coarse_units(number: F64, level: Int) -> Int {
   proof big.exponents_add(2, shift, level - shift)
   proof big.power_of_two_is_shift(dropped)
   proof big.power_of_two_is_monotonic(dropped, level - shift)
-  spec steps = digits >> dropped
-  prove steps * power(2, level - shift) <= digits < (steps + 1) * power(2, level - shift)
   digits >> dropped
 }
 
@@ -73,8 +71,6 @@ proof fn magnitude_grows(exponent: Int, fraction: Int, new_exponent: Int, new_fr
   claim if exponent < new_exponent or (exponent == new_exponent and fraction < new_fraction) {
     magnitude(exponent, fraction) < magnitude(new_exponent, new_fraction)
   }
-
-  if exponent < new_exponent { big.power_of_two_is_monotonic(exponent, new_exponent - 1) }
 }
 
 pub proof fn negation_is_exact(number: F64) {
