@@ -13,6 +13,7 @@
 4. Disks that overlap are in one cluster.
 5. A "yes" or a "no" about stability is never wrong. If the answer depends on a disk that crosses the boundary, it's "undecided".
 6. Every call ends, with an answer or a reason why there's none.
+7. The result says that the tolerance was met just if every cluster is within it.
 
 ## Other rules
 - Two disks overlap if they share a point, even if they only touch. Two that miss each other don't, however narrowly.
