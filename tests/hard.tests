@@ -78,3 +78,17 @@ test "a root that's repeated many times doesn't keep a guess that another root n
   roots = polyroots.solve_complex(coefficients, tolerance: 0.0)
   expect roots.clusters.map(cluster => cluster.count).sorted() == [few, many]
 }
+
+test "a root that's repeated many times doesn't swallow simple roots that are far from it" {
+  // Each pair is the real and imaginary parts of a root, whose conjugate is a root too.
+  (many, pairs) = each(
+    (31, [(2.0, 2.0), (3.0, 3.0)].list()),
+    (29, [(-2.0, 3.0), (-3.0, 1.0), (3.0, 3.0)].list()),
+    (38, [(-3.0, 1.0), (-1.0, 2.0)].list()),
+  )
+
+  far = pairs.flat_map(((re, im)) => [Complex { re, im }, Complex { re, im: -im }].list())
+  coefficients = with_roots(List.filled(many, Complex { re: 1.0 }) + far)
+  roots = polyroots.solve_complex(coefficients, tolerance: each(0.0, 1e-9))
+  expect roots.clusters.size == far.size + 1 and roots.inside_unit_circle() == :no
+}
