@@ -3,9 +3,10 @@
 //
 // Nothing here has to succeed for an answer to be true. Poor guesses only lead to large disks.
 
+import ./clusters { Cluster, clusters_of }
 import ./complex { Complex }
 import ./horner { Evaluation, evaluate, evaluate_all }
-import ./inclusion { correction_bound }
+import ./inclusion { correction_bound, disks_around }
 import ./scaled { Scaled, scale_factor }
 
 // A guess stops once the polynomial's value there is within this many times its error bound. Going
@@ -26,7 +27,18 @@ const lanes = 4
 pub fn refine(coefficients: [Scaled], edit guesses: [Scaled], small_step: F64) {
   require coefficients.size == guesses.size + 1
 
-  var stalled = iterate(coefficients, edit guesses, small_step)
+  stalled = iterate(coefficients, edit guesses, small_step)
+  if not stalled.is_empty() { rescue(coefficients, edit guesses, stalled, small_step) }
+}
+
+// Throws out the stalled guesses that seem to be at the wrong root, and lets them settle again.
+fn rescue(coefficients: [Scaled], edit guesses: [Scaled], suspects: [Int], small_step: F64) {
+  require coefficients.size == guesses.size + 1
+  proved require every index in suspects { 0 <= index < guesses.size }
+
+  claim clusters_at(coefficients, guesses).size >= clusters_at(coefficients, old guesses).size
+
+  var stalled = copy suspects
   for _ in 0..max_rescues {
     var has_strays = false
     for index in stalled {
@@ -36,6 +48,12 @@ pub fn refine(coefficients: [Scaled], edit guesses: [Scaled], small_step: F64) {
     if not has_strays { return }
     stalled = iterate(coefficients, edit guesses, small_step)
   }
+}
+
+fn clusters_at(coefficients: [Scaled], guesses: [Scaled]) -> List<Cluster> {
+  require coefficients.size == guesses.size + 1
+
+  clusters_of(disks_around(coefficients, guesses))
 }
 
 // Returns the indexes of the guesses that stopped because the polynomial's value was mostly noise.
