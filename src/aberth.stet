@@ -32,26 +32,42 @@ pub fn refine(coefficients: [Scaled], edit guesses: [Scaled], small_step: F64) {
 }
 
 // Throws out the stalled guesses that seem to be at the wrong root, and lets them settle again.
+//
+// They may settle deep in the noise, and their disks are then larger than ever. So this works on a
+// copy, and keeps the best round. It goes on from a bad one, since the next often mends it.
 fn rescue(coefficients: [Scaled], edit guesses: [Scaled], suspects: [Int], small_step: F64) {
   require coefficients.size == guesses.size + 1
   proved require every index in suspects { 0 <= index < guesses.size }
 
   claim clusters_at(coefficients, guesses).size >= clusters_at(coefficients, old guesses).size
 
-  var stalled = copy suspects
+  var trial = copy guesses, stalled = copy suspects
   for _ in 0..max_rescues {
+    invariant clusters_at(coefficients, guesses).size >= clusters_at(coefficients, old guesses).size
+
     var has_strays = false
     for index in stalled {
-      if eject_if_stray(coefficients, edit guesses, index) { has_strays = true }
+      if eject_if_stray(coefficients, edit trial, index) { has_strays = true }
     }
 
     if not has_strays { return }
-    stalled = iterate(coefficients, edit guesses, small_step)
+    stalled = iterate(coefficients, edit trial, small_step)
+    if is_sharper(clusters_at(coefficients, trial), clusters_at(coefficients, guesses)) {
+      guesses.copy_from(trial)
+    }
   }
+}
+
+// Whether there are more of these clusters, or as many and they're narrower in all.
+fn is_sharper(these: [Cluster], those: [Cluster]) -> Bool {
+  if these.size != those.size { return these.size > those.size }
+  these.sum(cluster => cluster.radius) < those.sum(cluster => cluster.radius)
 }
 
 fn clusters_at(coefficients: [Scaled], guesses: [Scaled]) -> List<Cluster> {
   require coefficients.size == guesses.size + 1
+
+  claim terminates
 
   clusters_of(disks_around(coefficients, guesses))
 }

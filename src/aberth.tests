@@ -1,5 +1,5 @@
 import ./guesses { starting_guesses }
-import ../tests/samples { reals, with_roots }
+import ../tests/samples { disk_at, reals, with_roots }
 
 fn refined(coefficients: [Complex], small_step: F64 = 0.0) -> List<Complex> {
   scaled = coefficients.map(coefficient => Scaled(coefficient))
@@ -51,4 +51,12 @@ test "a step that would land on 0 or on another guess is halved" {
 
   expect not advance(edit guesses, 0, here, 1e-9)
   expect guesses[0].rounded() == Complex { re: landing }
+}
+
+test "more clusters are sharper even if they're wider, and among as many the narrower are" {
+  merged = clusters_of([disk_at(0.0, 0.0, 0.1), disk_at(0.1, 0.0, 0.1)])
+  wide = clusters_of([disk_at(0.0, 0.0, 1.0), disk_at(5.0, 0.0, 2.0)])
+  narrow = clusters_of([disk_at(0.0, 0.0, 1.0), disk_at(5.0, 0.0, 1.0)])
+  expect is_sharper(wide, merged) and not is_sharper(merged, wide)
+  expect is_sharper(narrow, wide) and not is_sharper(wide, narrow)
 }
