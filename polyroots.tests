@@ -88,6 +88,21 @@ test "what's refused" {
   expect solve([1e-300, 1e300], 1e-9) fails :root_too_large
 }
 
+test "a root is too large if either of its parts is" {
+  largest = F64.max_value()
+  constant = each(Complex { re: largest }, Complex { re: 0.0, im: largest })
+  expect solve_complex([Complex { re: 0.5 }, constant], 1e-9) fails :root_too_large
+}
+
+test "a root that fits isn't refused, though a rough guess at it may not fit" {
+  // 2^-1026 (z - root)^2, whose root is just under the largest F64.
+  root = F64(each(1.9375, -1.9375)).ldexp(1023)
+  coefficients = [F64(1).ldexp(-1026), -root.ldexp(-1025), root.ldexp(-1026) * root]
+  roots = solve(coefficients, tolerance: each(1e-9, 1.0, 10.0, 100.0))
+  expect roots.meets_tolerance and roots.counts() == [2]
+  expect (roots.clusters[0].center - root).abs() <= roots.clusters[0].radius
+}
+
 test "a problem says what's wrong" {
   expect "{Problem.not_finite(2)}" == "the coefficient at index 2 isn't finite"
 }

@@ -34,7 +34,7 @@ pub fn refine(coefficients: [Scaled], edit guesses: [Scaled], small_step: F64) {
 // Throws out the stalled guesses that seem to be at the wrong root, and lets them settle again.
 //
 // They may settle deep in the noise, and their disks are then larger than ever. So this works on a
-// copy, and keeps the best round. It goes on from a bad one, since the next often mends it.
+// copy, and keeps the best round. It goes on from a bad one, since the next may mend it.
 fn rescue(coefficients: [Scaled], edit guesses: [Scaled], suspects: [Int], small_step: F64) {
   require coefficients.size == guesses.size + 1
   proved require every index in suspects { 0 <= index < guesses.size }

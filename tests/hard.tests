@@ -92,3 +92,10 @@ test "a root that's repeated many times doesn't swallow simple roots that are fa
   roots = polyroots.solve_complex(coefficients, tolerance: each(0.0, 1e-9))
   expect roots.clusters.size == far.size + 1 and roots.inside_unit_circle() == :no
 }
+
+test "roots that the first rescue leaves merged are separated by a later one" {
+  at = [Complex { re: -2.0 }, Complex { re: -2.0, im: 1.0 }, Complex { re: -2.0, im: 2.0 }]
+  coefficients = with_roots(List.filled(4, at[0]) + List.filled(22, at[1]) + [at[2]])
+  roots = polyroots.solve_complex(coefficients, tolerance: 0.0)
+  expect roots.clusters.map(cluster => cluster.count).sorted() == [1, 4, 22]
+}
