@@ -92,7 +92,7 @@ pub fn solve(coefficients: [F64], tolerance: F64) -> Roots fails Problem {
 // constant. Zeros at the front don't count toward the degree.
 //
 // The roots are refined until each cluster's radius is at most `tolerance * center.abs()`, or can't
-// be made smaller. So a tolerance of 0 asks for the best that can be done.
+// be made smaller. So a tolerance of 0 refines them as far as they'll go.
 pub fn solve_complex(coefficients: [Complex], tolerance: F64) -> Roots fails Problem {
   claim if succeeds {
     has_shape_of(result, coefficients) and reports_tolerance(result, tolerance)
