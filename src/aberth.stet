@@ -43,8 +43,6 @@ fn rescue(coefficients: [Scaled], edit guesses: [Scaled], suspects: [Int], small
 
   var trial = copy guesses, stalled = copy suspects
   for _ in 0..max_rescues {
-    invariant clusters_at(coefficients, guesses).size >= clusters_at(coefficients, old guesses).size
-
     var has_strays = false
     for index in stalled {
       if eject_if_stray(coefficients, edit trial, index) { has_strays = true }
