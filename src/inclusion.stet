@@ -20,12 +20,7 @@ pub fn disks_around(coefficients: [Scaled], guesses: [Scaled]) -> List<Disk> {
 
   claim result.size == guesses.size
 
-  evaluations = evaluate_all(coefficients, guesses)
-  corrections = List.filled_by(guesses.size, i => {
-    (size, exponent) = correction_bound(coefficients[0], guesses, i, evaluations[i])
-    rounded_up(shifted(size, exponent))
-  })
-
+  corrections = corrections_at(coefficients, guesses)
   var total = 0.0
   for correction in corrections { total += correction }
 
@@ -37,6 +32,19 @@ pub fn disks_around(coefficients: [Scaled], guesses: [Scaled]) -> List<Disk> {
 
     // Rounding up also covers the center's move, if it's too small for an F64 to hold exactly.
     Disk { center: guesses[i].rounded(), radius: rounded_up(corrections[i] / share) }
+  })
+}
+
+// Returns a bound on each |W_i|.
+pub fn corrections_at(coefficients: [Scaled], guesses: [Scaled]) -> List<F64> {
+  require coefficients.size == guesses.size + 1
+
+  claim result.size == guesses.size
+
+  evaluations = evaluate_all(coefficients, guesses)
+  List.filled_by(guesses.size, i => {
+    (size, exponent) = correction_bound(coefficients[0], guesses, i, evaluations[i])
+    rounded_up(shifted(size, exponent))
   })
 }
 

@@ -1,0 +1,104 @@
+// Bounds how far a whole family of polynomials stays from having a root in some place.
+//
+// Let p be the given polynomial, with leading coefficient a, and let E(r) be the polynomial whose
+// coefficients are the errors. A member q of the family has |q(z) - p(z)| <= E(|z|).
+//
+// Let g(z) be a times the product of z - z_j, for a guess z_j at each root of p. By Lagrange's
+// formula, as in inclusion.stet, p(z) = g(z) (1 + the sum of W_j / (z - z_j)). Define
+//
+//     margin(z) = |g(z)| (1 - the sum of |W_j| / |z - z_j|) / E(|z|)
+//
+// If the errors are multiplied by a factor that's less than this, |q(z) - g(z)| < |g(z)| for every
+// member. So by Rouché's theorem, if that holds all around the edge of a region, every member has
+// as many roots in the region as there are guesses in it. With good guesses the margin is nearly
+// |p(z)| / E(|z|), which is the very factor at which z becomes a root of some member.
+
+import ./complex { Complex }
+import ./disk { rounded_up }
+import ./inclusion { corrections_at }
+import ./scaled { Scaled, scale_factor, shifted }
+
+pub type Family {
+  // The guesses, rounded to F64s. That only moves those that underflow.
+  pub readonly centers: List<Complex>,
+  // A bound on each |W_j|.
+  corrections: List<F64>,
+  leading: Scaled,
+  // These are real, and the first isn't 0.
+  errors: List<Scaled>,
+} where corrections.size == centers.size
+
+// The polynomial is `coefficients` times z^zero_count, and there's a guess for each of its other
+// roots. The errors end with the constant's, and some error isn't 0.
+pub fn Family.new(
+  coefficients: [Scaled],
+  guesses: [Scaled],
+  zero_count: Size,
+  errors: [Scaled],
+) -> Family {
+  require coefficients.size == guesses.size + 1
+
+  claim result.centers.size == guesses.size + zero_count
+
+  // A factor of z in both p and g changes no correction, and needs none of its own.
+  var centers = guesses.map(guess => guess.rounded())
+  var corrections = corrections_at(coefficients, guesses)
+  centers.grow_by(zero_count, Complex { re: 0.0 })
+  corrections.grow_by(zero_count, 0.0)
+
+  first = errors.find_where(error => not error.mantissa.is_zero()) else errors.size
+  Family { centers, corrections, leading: coefficients[0], errors: errors[first..] }
+}
+
+// Returns a number that's less than the margin at every point that's at least `gaps[j]` from each
+// guess and at most `reach` from 0, or else 0. It's always finite.
+pub fn Family.margin(self, gaps: [F64], reach: F64) -> F64 {
+  require gaps.size == @centers.size
+
+  claim 0.0 <= result < F64.infinity()
+
+  var product = @leading.mantissa.abs(), exponent = @leading.exponent, pull = 0.0
+  for at, gap in gaps {
+    if not 0.0 < gap < F64.infinity() { return 0.0 }
+
+    pull += @corrections[at] / gap
+    if 1e-200 < product * gap < 1e200 {
+      product *= gap
+    } else {
+      (left, right) = (product.frexp(), gap.frexp())
+      product = left.0 * right.0
+      exponent += F64(left.1 + right.1)
+    }
+  }
+
+  // Each coefficient adds under 2 epsilons of rounding error, to the pull and to the quotient.
+  slack = 1.0 + 4.0 * F64(gaps.size + 4) * F64.epsilon()
+  (error, error_exponent) = error_at(@errors, reach)
+  bound = shifted(product * (1.0 - slack * pull) / (slack * error), exponent - error_exponent)
+
+  // A result that underflows may have been rounded up.
+  if reach.is_finite() and bound >= F64.smallest_normal() {
+    min(bound, F64.max_value())
+  } else {
+    0.0
+  }
+}
+
+// Returns at least E(reach), apart from rounding, as a number and a power of two to multiply it by.
+fn error_at(errors: [Scaled], reach: F64) -> (F64, F64) {
+  point = Scaled(Complex { re: rounded_up(reach) })
+  growth = point.log2_abs()
+
+  // As in horner.stet, the sum is kept in units of the largest term so far. Where `scale_factor`
+  // stops at its floor, that only makes the sum larger.
+  var sum = 0.0, largest_term = -F64.infinity(), exponent = 0.0
+  for error in errors {
+    largest_term = max(largest_term + growth, error.exponent)
+    factor = scale_factor(exponent + point.exponent - largest_term.floor())
+    exponent = largest_term.floor()
+    term = error.mantissa.re * scale_factor(error.exponent - exponent)
+    sum = sum * (point.mantissa.re * factor) + term
+  }
+
+  (sum, exponent)
+}
