@@ -118,3 +118,10 @@ pub fn enclosing(disks: [Disk]) -> Disk {
 // Makes up for several roundings in working out a length. The last term is for a length so small
 // that its roundings aren't relative to its size.
 pub fn rounded_up(length: F64) -> F64 { length * (1.0 + 8.0 * F64.epsilon()) + 2e-323 }
+
+pub inline fn rounded_down(length: F64) -> F64 { length * (1.0 - 8.0 * F64.epsilon()) - 2e-323 }
+
+// True only if every point of the other disk is in this one, and none is on its edge.
+internal fn Disk.surrounds(self, other: Disk) -> Bool {
+  other.radius < @radius and rounded_up((other.center - @center).abs() + other.radius) < @radius
+}

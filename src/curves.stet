@@ -1,0 +1,142 @@
+// Bounds a family's margin all along a circle or the imaginary axis.
+//
+// Each piece of the curve gets a bound from how near it comes to the guesses. The piece with the
+// lowest is cut in two, again and again. The pieces always cover the curve, so that bound is true
+// whenever the cutting stops.
+
+import math { pi }
+import ./complex { Complex }
+import ./disk { Disk, rounded_down, rounded_up }
+import ./family { Family }
+
+// Places are measured from `origin`, so that even a tiny circle has distinct points.
+pub type Curve {
+  shape: Shape,
+  origin: Complex,
+  // Where each guess is.
+  offsets: List<Complex>,
+  // No point of the curve is nearer than this to each guess.
+  clearances: List<F64>,
+  // The parts of the curve that these disks surround are left out.
+  covers: List<Disk>,
+} where clearances.size == offsets.size
+
+type Shape = circle(F64) | imaginary_axis
+
+// The ends are angles on a circle, and imaginary parts on the axis.
+data Piece { from: F64, to: F64, margin: F64 }
+
+pub fn edge_of(disk: Disk, family: Family, covers: [Disk] = []) -> Curve {
+  offsets = family.centers.map(center => center - disk.center)
+  Curve {
+    shape: :circle(disk.radius),
+    origin: disk.center,
+    clearances: offsets.map(offset => {
+      distance = offset.abs()
+      max(rounded_down(distance) - disk.radius, rounded_down(disk.radius) - distance)
+    }),
+    offsets,
+    covers: covers.map(cover => Disk { ..cover, center: cover.center - disk.center }),
+  }
+}
+
+pub fn imaginary_axis(family: Family) -> Curve {
+  Curve {
+    shape: :imaginary_axis,
+    origin: Complex { re: 0.0 },
+    offsets: family.centers,
+    clearances: family.centers.map(center => rounded_down(center.re.abs())),
+    covers: [],
+  }
+}
+
+// Returns a number that's less than the margin at every point of the curve, or else 0. It goes on
+// until the splits are used up, or `is_settled` accepts that number and the lowest margin that's
+// been seen at a single point.
+pub fn Curve.least_margin(
+  self,
+  family: Family,
+  edit splits_left: Size,
+  is_settled: pure fn(F64, F64) -> Bool,
+) -> F64 {
+  require @offsets.size == family.centers.size
+
+  ends = @first_ends()
+  var pieces = Heap<Piece>(), lowest_seen = F64.infinity()
+  for at in 1..ends.size {
+    pieces.push(@piece(family, ends[at - 1], ends[at]), is_lower)
+  }
+
+  loop {
+    decreases splits_left
+
+    worst = pieces.pop(is_lower) else panic("the pieces cover the curve")
+    middle = worst.middle()
+    if splits_left == 0 or not worst.from < middle < worst.to { return worst.margin }
+
+    splits_left -= 1
+    lowest_seen = min(lowest_seen, @piece(family, middle, middle).margin)
+    if is_settled(worst.margin, lowest_seen) { return worst.margin }
+
+    pieces.push(@piece(family, worst.from, middle), is_lower)
+    pieces.push(@piece(family, middle, worst.to), is_lower)
+  }
+}
+
+fn is_lower(a: Piece, b: Piece) -> Bool { a.margin < b.margin }
+
+fn Curve.first_ends(self) -> List<F64> {
+  if @shape is :circle(_) { return [-pi, pi] }
+
+  far = 2.0 * rounded_up(@offsets.map(offset => offset.abs()).max() else 0.0)
+  [-F64.infinity(), -far, far, F64.infinity()]
+}
+
+// A piece with no end is cut at twice its distance from 0.
+fn Piece.middle(self) -> F64 {
+  if @to == F64.infinity() { return 2.0 * @from }
+  if @from == -F64.infinity() { return 2.0 * @to }
+  @from / 2.0 + @to / 2.0
+}
+
+fn Curve.piece(self, family: Family, from: F64, to: F64) -> Piece {
+  require @offsets.size == family.centers.size
+
+  if not (from.is_finite() and to.is_finite()) {
+    return Piece { from, to, margin: margin_beyond(family, min(from.abs(), to.abs())) }
+  }
+
+  patch = @patch(from, to)
+  if @covers.any(cover => cover.surrounds(patch)) {
+    return Piece { from, to, margin: F64.max_value() }
+  }
+
+  gaps = List.filled_by(@offsets.size, at => {
+    max(@clearances[at], rounded_down((patch.center - @offsets[at]).abs()) - patch.radius)
+  })
+
+  var reach = (@origin + patch.center).abs() + patch.radius
+  if @shape is :circle(radius) { reach = min(reach, @origin.abs() + radius) }
+  Piece { from, to, margin: family.margin(gaps, rounded_up(reach)) }
+}
+
+// Returns a disk that contains a piece.
+fn Curve.patch(self, from: F64, to: F64) -> Disk {
+  middle = from / 2.0 + to / 2.0
+  half = max(middle - from, to - middle)
+  match @shape {
+    :imaginary_axis => Disk { center: Complex { re: 0.0, im: middle }, radius: rounded_up(half) }
+    // The epsilons cover the rounding of pi, of this center, and of offsets that are near it.
+    :circle(radius) => Disk {
+      center: Complex { re: middle.cos(), im: middle.sin() } * radius,
+      radius: rounded_up(radius * (half + 4.0 * F64.epsilon())),
+    }
+  }
+}
+
+// Bounds the margin at every point that's at least this far from 0. Once all the guesses are nearer
+// than that, each gap grows by a larger factor than the distance does. So the gaps' product grows
+// by a larger one than the errors' sum, and the bound at this distance holds further out too.
+fn margin_beyond(family: Family, distance: F64) -> F64 {
+  family.margin(family.centers.map(center => rounded_down(distance) - center.abs()), distance)
+}
