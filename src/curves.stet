@@ -32,7 +32,7 @@ pub fn edge_of(disk: Disk, family: Family, covers: [Disk] = []) -> Curve {
     shape: :circle(disk.radius),
     origin: disk.center,
     clearances: offsets.map(offset => {
-      distance = offset.abs()
+      distance = offset.quick_abs()
       max(rounded_down(distance) - disk.radius, rounded_down(disk.radius) - distance)
     }),
     offsets,
@@ -111,13 +111,22 @@ fn Curve.piece(self, family: Family, from: F64, to: F64) -> Piece {
     return Piece { from, to, margin: F64.max_value() }
   }
 
-  gaps = List.filled_by(@offsets.size, at => {
-    max(@clearances[at], rounded_down((patch.center - @offsets[at]).abs()) - patch.radius)
-  })
-
   var reach = (@origin + patch.center).abs() + patch.radius
   if @shape is :circle(radius) { reach = min(reach, @origin.abs() + radius) }
-  Piece { from, to, margin: family.margin(gaps, rounded_up(reach)) }
+  Piece { from, to, margin: family.margin(@gaps(patch), rounded_up(reach)) }
+}
+
+// Returns how near the part of the curve that's in a disk can come to each guess.
+simd fn Curve.gaps(self, patch: Disk) -> List<F64> {
+  claim result.size == @offsets.size
+
+  var gaps = copy @clearances
+  for at, offset in @offsets {
+    gap = rounded_down((patch.center - offset).quick_abs()) - patch.radius
+    gaps[at] = if gap > gaps[at] { gap } else { gaps[at] }
+  }
+
+  gaps
 }
 
 // Returns a disk that contains a piece.

@@ -123,5 +123,6 @@ pub inline fn rounded_down(length: F64) -> F64 { length * (1.0 - 8.0 * F64.epsil
 
 // True only if every point of the other disk is in this one, and none is on its edge.
 internal fn Disk.surrounds(self, other: Disk) -> Bool {
-  other.radius < @radius and rounded_up((other.center - @center).abs() + other.radius) < @radius
+  other.radius < @radius
+    and rounded_up((other.center - @center).quick_abs() + other.radius) < @radius
 }

@@ -14,13 +14,15 @@
 // |p(z)| / E(|z|), which is the very factor at which z becomes a root of some member.
 
 import ./complex { Complex }
-import ./disk { rounded_up }
+import ./disk { rounded_down, rounded_up }
 import ./inclusion { corrections_at }
 import ./scaled { Scaled, scale_factor, shifted }
 
 pub type Family {
   // The guesses, rounded to F64s. That only moves those that underflow.
   pub readonly centers: List<Complex>,
+  // No member has a root that's further than this from 0.
+  pub readonly root_bound: F64,
   // A bound on each |W_j|.
   corrections: List<F64>,
   leading: Scaled,
@@ -29,14 +31,14 @@ pub type Family {
 } where corrections.size == centers.size
 
 // The polynomial is `coefficients` times z^zero_count, and there's a guess for each of its other
-// roots. The errors end with the constant's, and some error isn't 0.
+// roots. There's an error for each power, and some error isn't 0.
 pub fn Family.new(
   coefficients: [Scaled],
   guesses: [Scaled],
   zero_count: Size,
   errors: [Scaled],
 ) -> Family {
-  require coefficients.size == guesses.size + 1
+  require coefficients.size == guesses.size + 1, errors.size == coefficients.size + zero_count
 
   claim result.centers.size == guesses.size + zero_count
 
@@ -47,7 +49,34 @@ pub fn Family.new(
   corrections.grow_by(zero_count, 0.0)
 
   first = errors.find_where(error => not error.mantissa.is_zero()) else errors.size
-  Family { centers, corrections, leading: coefficients[0], errors: errors[first..] }
+  Family {
+    centers,
+    root_bound: root_bound(coefficients, errors),
+    corrections,
+    leading: coefficients[0],
+    errors: errors[first..],
+  }
+}
+
+// Fujiwara's bound. If the coefficient that's k places after the first is at most size^k times as
+// large, for every k, then the first term outweighs all of the others wherever |z| >= 2 size.
+fn root_bound(coefficients: [Scaled], errors: [Scaled]) -> F64 {
+  require 1 <= coefficients.size <= errors.size
+
+  (leading, error) = (coefficients[0], errors[0])
+  least = rounded_down(leading.mantissa.abs())
+    - rounded_up(error.mantissa.re * scale_factor(error.exponent - leading.exponent))
+  if not least > 0.0 { return F64.infinity() }
+
+  var log2_size = -F64.infinity()
+  for k in 1..errors.size {
+    // A coefficient and its error add up to at most twice the larger.
+    larger = max(errors[k].log2_abs(), coefficients.get(k)?.log2_abs() else -F64.infinity())
+    log2_size = max(log2_size, (1.0 + larger - (least.log2() + leading.exponent)) / F64(k))
+  }
+
+  // The extra thousandth is far more than the logarithms can lose.
+  rounded_up((log2_size + 1.001).exp2())
 }
 
 // Returns a number that's less than the margin at every point that's at least `gaps[j]` from each

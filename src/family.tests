@@ -22,7 +22,7 @@ test "a zero at the end is a root that errors can move" {
 test "poor guesses lower the margin" {
   // The root is at 1 and the guess at 2, so as far as the guess shows, the root may be at 3.
   scaled = reals([1.0, -1.0, 2.0]).map(number => Scaled(number))
-  family = Family(scaled[..2], scaled[2..], 0, scaled[..1])
+  family = Family(scaled[..2], scaled[2..], 0, reals([0.0, 1.0]).map(error => Scaled(error)))
   expect 2.0 - 1e-12 < family.margin_at(Complex { re: 5.0 }) < 2.0
   expect family.margin_at(Complex { re: 3.0 }) == 0.0
 }
@@ -71,4 +71,24 @@ test "the margin holds when hundreds of errors are each lost in the rounding" {
   errors = [1.0] + List.filled(600, 1.1e-16)
   family = family_of(with_roots(reals(List.filled(600, 0.0))), errors)
   expect family.margin(List.filled(600, 1.0), 1.0) < 1.0 - 600.0 * 1.1e-16
+}
+
+test "at the root bound, the least first term outweighs the largest of the rest" (seed: u32) {
+  var rng = random.new(seed)
+  spread = [0, 3, 100][rng.below(3)]
+  sizes = List.filled_by(rng.between(2, 12), _ => random_complex(edit rng, spread).abs())
+  fraction = [1e-9, 0.5, 1.0 - 1e-14][rng.below(3)]
+  errors = sizes.map(size => size * fraction)
+  zero_count = rng.below(sizes.size)
+  given = sizes[..sizes.size - zero_count] + List.filled(zero_count, 0.0)
+
+  worst = List.filled_by(sizes.size, k => {
+    Exact.real(if k == 0 { given[k] } else { -given[k] }).minus(Exact.real(errors[k]))
+  })
+
+  expect value_at(worst, Exact.real(family_of(reals(given), errors).root_bound)).re.sign() > 0
+}
+
+test "there's no root bound if the first coefficient is within a rounding of being lost" {
+  expect family_of(reals([1.0, 2.0]), [F64(1).nextafter(0.0), 0.0]).root_bound == F64.infinity()
 }

@@ -1,0 +1,92 @@
+// Widens a disk around each guess, until the disks hold the roots of a whole family.
+//
+// A disk is wide enough once the margin is over 1 all around its edge, leaving out the parts that
+// are inside other disks. When they all are, that holds on the whole outline of each cluster. So by
+// family.stet, every member has as many roots in a cluster as it has disks. A disk never shrinks,
+// so one that's wide enough stays so.
+
+import ./complex { Complex }
+import ./curves { edge_of }
+import ./disk { Disk, rounded_up }
+import ./family { Family }
+
+// This is enough rounds to go from the smallest F64 to infinity.
+const max_rounds = 2200
+
+// A margin that's known this closely, and isn't yet known to be over 1, is left for a wider disk.
+const closeness = 0.95
+
+pub fn disks_for(family: Family) -> List<Disk> {
+  claim result.size == family.centers.size
+
+  var disks = List.filled_by(family.centers.size, index => {
+    Disk { center: family.centers[index], radius: first_radius(family, index) }
+  })
+
+  var pending = List.filled_by(disks.size, index => index), splits_left = max_splits(disks.size)
+  for round in 1..=max_rounds {
+    if pending.is_empty() { return disks }
+
+    // Most disks need only a little more, and a few need many times as much.
+    growth = min(1.0 + F64(round) / 64.0, 2.0)
+    var still_pending = List<Int>()
+    for index in pending {
+      // The guesses at a multiple root drop out here, as soon as one of their disks has grown.
+      if disks.any(other => other.surrounds(disks[index])) { continue }
+
+      disks[index].radius = rounded_up(disks[index].radius * growth)
+      if disks[index].radius >= family.root_bound { return one_cluster(family) }
+
+      // A round gets only a part of what's left, so that later ones have some too.
+      share = splits_left / (4 * pending.size)
+      var unused: Size = share
+      if not is_wide_enough(family, disks[index], disks, edit unused) { still_pending.push(index) }
+      splits_left -= share - unused
+    }
+
+    pending = still_pending
+  }
+
+  one_cluster(family)
+}
+
+// No disk needs to be wider than this one, which holds all of the roots by itself.
+fn one_cluster(family: Family) -> List<Disk> {
+  List.filled(family.centers.size, Disk { center: Complex { re: 0.0 }, radius: family.root_bound })
+}
+
+// A split takes time in proportion to the degree. So this allows a second or two in all up to
+// degree 1,000, and after that a time that grows with the square of the degree, as solving does.
+fn max_splits(degree: Size) -> Int { max(40_000_000 / (degree + 20), 40 * degree) }
+
+fn is_wide_enough(family: Family, disk: Disk, disks: [Disk], edit splits_left: Size) -> Bool {
+  // Leaving out a cover is always safe, so this needn't allow for rounding.
+  covers =
+    disks.filter(other => (other.center - disk.center).quick_abs() < other.radius + disk.radius)
+  edge_of(disk, family, covers).least_margin(family, edit splits_left, (bound, seen) => {
+    bound > 1.0 or seen <= 1.0 or bound >= closeness * seen
+  }) > 1.0
+}
+
+// Estimates how far the roots at a guess can move, erring on the small side.
+//
+// Around a circle, the geometric mean of the distance to a point is the larger of the radius and
+// the center's distance. This finds the radius at which those distances give a margin of 1.
+fn first_radius(family: Family, index: Size) -> F64 {
+  require index < family.centers.size
+
+  center = family.centers[index]
+  distances = family.centers.map(other => (other - center).quick_abs())
+
+  // Each step halves the range of exponents that's left, which ends at about half a percent.
+  var exponent = -1074.0, step = 2048.0
+  for _ in 0..19 {
+    radius = (exponent + step).exp2()
+    gaps = distances.map(distance => max(distance, radius))
+    if radius.is_finite() and family.margin(gaps, center.abs()) <= 1.0 { exponent += step }
+    step /= 2.0
+  }
+
+  // Rounding up puts a guess in its disk even if it's too small for an F64 to hold exactly.
+  rounded_up(exponent.exp2())
+}
