@@ -1,13 +1,13 @@
 // Bounds a family's margin all along a circle or the imaginary axis.
 //
-// Each piece of the curve gets a bound from how near it comes to the guesses. The piece with the
-// lowest is cut in two, again and again. The pieces always cover the curve, so that bound is true
-// whenever the cutting stops.
+// Each piece of the curve gets a bound, from how near it comes to the guesses and from the margin
+// at its ends. The piece with the lowest is cut in two, again and again. The pieces always cover
+// the curve, so that bound is true whenever the cutting stops.
 
 import math { pi }
 import ./complex { Complex }
 import ./disk { Disk, rounded_down, rounded_up }
-import ./family { Family }
+import ./family { Family, is_gap }
 
 // Places are measured from `origin`, so that even a tiny circle has distinct points.
 pub type Curve {
@@ -23,8 +23,10 @@ pub type Curve {
 
 type Shape = circle(F64) | imaginary_axis
 
-// The ends are angles on a circle, and imaginary parts on the axis.
-data Piece { from: F64, to: F64, margin: F64 }
+// A place is an angle on a circle, and an imaginary part on the axis.
+data Mark { place: F64, margin: F64 }
+
+data Piece { from: Mark, to: Mark, margin: F64 }
 
 pub fn edge_of(disk: Disk, family: Family, covers: [Disk] = []) -> Curve {
   offsets = family.centers.map(center => center - disk.center)
@@ -61,7 +63,7 @@ pub fn Curve.least_margin(
 ) -> F64 {
   require @offsets.size == family.centers.size
 
-  ends = @first_ends()
+  ends = @first_ends().map(place => @mark(family, place))
   var pieces = Heap<Piece>(), lowest_seen = F64.infinity()
   for at in 1..ends.size {
     pieces.push(@piece(family, ends[at - 1], ends[at]), is_lower)
@@ -71,11 +73,12 @@ pub fn Curve.least_margin(
     decreases splits_left
 
     worst = pieces.pop(is_lower) else panic("the pieces cover the curve")
-    middle = worst.middle()
-    if splits_left == 0 or not worst.from < middle < worst.to { return worst.margin }
+    place = worst.middle()
+    if splits_left == 0 or not worst.from.place < place < worst.to.place { return worst.margin }
 
     splits_left -= 1
-    lowest_seen = min(lowest_seen, @piece(family, middle, middle).margin)
+    middle = @mark(family, place)
+    if not @is_covered(@patch(place, place)) { lowest_seen = min(lowest_seen, middle.margin) }
     if is_settled(worst.margin, lowest_seen) { return worst.margin }
 
     pieces.push(@piece(family, worst.from, middle), is_lower)
@@ -94,26 +97,71 @@ fn Curve.first_ends(self) -> List<F64> {
 
 // A piece with no end is cut at twice its distance from 0.
 fn Piece.middle(self) -> F64 {
-  if @to == F64.infinity() { return 2.0 * @from }
-  if @from == -F64.infinity() { return 2.0 * @to }
-  @from / 2.0 + @to / 2.0
+  if @to.place == F64.infinity() { return 2.0 * @from.place }
+  if @from.place == -F64.infinity() { return 2.0 * @to.place }
+  @from.place / 2.0 + @to.place / 2.0
 }
 
-fn Curve.piece(self, family: Family, from: F64, to: F64) -> Piece {
+fn Curve.mark(self, family: Family, place: F64) -> Mark {
   require @offsets.size == family.centers.size
 
-  if not (from.is_finite() and to.is_finite()) {
-    return Piece { from, to, margin: margin_beyond(family, min(from.abs(), to.abs())) }
+  patch = @patch(place, place)
+  Mark { place, margin: family.margin(@gaps(patch), @reach(patch)) }
+}
+
+fn Curve.piece(self, family: Family, from: Mark, to: Mark) -> Piece {
+  require @offsets.size == family.centers.size
+
+  if not (from.place.is_finite() and to.place.is_finite()) {
+    return Piece { from, to, margin: margin_beyond(family, min(from.place.abs(), to.place.abs())) }
   }
 
-  patch = @patch(from, to)
-  if @covers.any(cover => cover.surrounds(patch)) {
-    return Piece { from, to, margin: F64.max_value() }
+  patch = @patch(from.place, to.place)
+  if @is_covered(patch) { return Piece { from, to, margin: F64.max_value() } }
+
+  gaps = @gaps(patch)
+  turn = if @shape is :circle(_) { to.place - from.place } else { 0.0 }
+  loss = sag(patch.radius, turn, gaps, @gap_to_zero(patch))
+  if loss < 0.5 {
+    // The ends' margins have paid for poor guesses already, so this is no use if that's much.
+    trust = family.trust(gaps)
+    margin = rounded_down(min(from.margin, to.margin) * (1.0 - loss) * trust)
+    if trust > 0.99 and margin > 0.0 { return Piece { from, to, margin } }
   }
 
-  var reach = (@origin + patch.center).abs() + patch.radius
-  if @shape is :circle(radius) { reach = min(reach, @origin.abs() + radius) }
-  Piece { from, to, margin: family.margin(@gaps(patch), rounded_up(reach)) }
+  // This takes every guess at its nearest at once, so it needs far shorter pieces if there are
+  // many.
+  Piece { from, to, margin: family.margin(gaps, @reach(patch)) }
+}
+
+// Bounds how far log(|g(z)| / E(|z|)) can fall below its lower end, along a piece that's at most
+// twice `half` long and turns through an angle.
+//
+// Go along it as t goes from 0 to 1. If a point is never nearer than `gap`, the logarithm of the
+// distance to it has a second derivative of at most u (u + turn) in size, where u is the length
+// over the gap. So it stays within an eighth of that of a straight line. The logarithm of E is a
+// convex function of log |z|, with a slope of at most the degree. So it costs no more than a
+// second guess at 0 for each root.
+fn sag(half: F64, turn: F64, gaps: [F64], gap_to_zero: F64) -> F64 {
+  if not (is_gap(gap_to_zero) and gaps.all(is_gap)) { return F64.infinity() }
+
+  // A little more than a half covers the rounding.
+  0.51 * (gaps.sum(gap => bend(half / gap, turn)) + F64(gaps.size) * bend(half / gap_to_zero, turn))
+}
+
+inline fn bend(ratio: F64, turn: F64) -> F64 { ratio * (ratio + turn / 2.0) }
+
+fn Curve.is_covered(self, patch: Disk) -> Bool { @covers.any(cover => cover.surrounds(patch)) }
+
+// These return how far from 0 the part of the curve that's in a disk can go, and how near.
+
+fn Curve.reach(self, patch: Disk) -> F64 {
+  reach = (@origin + patch.center).abs() + patch.radius
+  rounded_up(if @shape is :circle(radius) { min(reach, @origin.abs() + radius) } else { reach })
+}
+
+fn Curve.gap_to_zero(self, patch: Disk) -> F64 {
+  rounded_down((@origin + patch.center).abs()) - patch.radius
 }
 
 // Returns how near the part of the curve that's in a disk can come to each guess.

@@ -96,3 +96,44 @@ test "a patch holds the ends of its piece, even one that's a single angle" (seed
     }
   }
 }
+
+fn Curve.bound_between(self, family: Family, from: F64, to: F64) -> F64 {
+  @piece(family, @mark(family, from), @mark(family, to)).margin
+}
+
+test "a piece's bound holds between its ends" (seed: u32) {
+  var rng = random.new(seed)
+  roots = List.filled_by(rng.between(1, 6), _ => random_complex(edit rng, [0, 6][rng.below(2)]))
+  coefficients = with_roots(roots)
+  errors = coefficients.map(_ => random_complex(edit rng, 10).abs())
+  family = family_of(coefficients, errors)
+  disk = Disk { center: random_complex(edit rng, 1), radius: random_complex(edit rng, 2).abs() }
+  curve = if rng.chance(0.5) { edge_of(disk, family) } else { imaginary_axis(family) }
+  for _ in 0..10 {
+    (from, length) = (4.0 * rng.float() - 3.0, rng.float().ldexp(rng.between(-6, 1)))
+    place = from + length * rng.float()
+    point = Exact(curve.origin).plus(Exact(curve.patch(place, place).center))
+    expect is_below_margin(
+      curve.bound_between(family, from, from + length),
+      coefficients,
+      errors,
+      point,
+    )
+  }
+}
+
+test "a piece's bound allows for a dip toward a root, and little more" {
+  // The margin is |iy + 1|, whose logarithm bends as sharply as any can.
+  family = family_of(reals([1.0, 1.0]), [0.0, 1.0])
+  expect 0.99 < imaginary_axis(family).bound_between(family, -0.001, 0.001) < 1.0
+
+  far = family_of(with_roots([Complex { re: -1.0, im: 1000.0 }]), [0.0, 1.0])
+  expect 0.998 < imaginary_axis(far).bound_between(far, 999.9, 1000.1) < 1.0
+}
+
+test "a piece's bound allows for a bulge in the errors" {
+  // The roots are too far off to matter. The piece is furthest from 0 in its middle, at 2.
+  family = family_of(with_roots(reals([1e30; 4])), [1e-30, 1e90, 0.0, 0.0, 0.0])
+  bound = edge_of(disk_at(1.0, 0.0, 1.0), family).bound_between(family, -0.1, 0.1)
+  expect 0.97 * 1e30 / 8.0 < bound < 1e30 / 8.0
+}

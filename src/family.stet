@@ -86,11 +86,10 @@ pub fn Family.margin(self, gaps: [F64], reach: F64) -> F64 {
 
   claim 0.0 <= result < F64.infinity()
 
-  var product = @leading.mantissa.abs(), exponent = @leading.exponent, pull = 0.0
-  for at, gap in gaps {
-    if not 0.0 < gap < F64.infinity() { return 0.0 }
+  var product = @leading.mantissa.abs(), exponent = @leading.exponent
+  for gap in gaps {
+    if not is_gap(gap) { return 0.0 }
 
-    pull += @corrections[at] / gap
     if 1e-200 < product * gap < 1e200 {
       product *= gap
     } else {
@@ -100,10 +99,8 @@ pub fn Family.margin(self, gaps: [F64], reach: F64) -> F64 {
     }
   }
 
-  // Each coefficient adds under 2 epsilons of rounding error, to the pull and to the quotient.
-  slack = 1.0 + 4.0 * F64(gaps.size + 4) * F64.epsilon()
   (error, error_exponent) = error_at(@errors, reach)
-  bound = shifted(product * (1.0 - slack * pull) / (slack * error), exponent - error_exponent)
+  bound = shifted(product * @trust(gaps) / (@slack() * error), exponent - error_exponent)
 
   // A result that underflows may have been rounded up.
   if reach.is_finite() and bound >= F64.smallest_normal() {
@@ -112,6 +109,21 @@ pub fn Family.margin(self, gaps: [F64], reach: F64) -> F64 {
     0.0
   }
 }
+
+// A distance that has overflowed isn't known to be as large as it looks.
+pub inline fn is_gap(distance: F64) -> Bool { 0.0 < distance < F64.infinity() }
+
+// Returns at most 1 - the sum of |W_j| / gaps[j], apart from one rounding. The gaps are positive.
+pub fn Family.trust(self, gaps: [F64]) -> F64 {
+  require gaps.size == @centers.size
+
+  var pull = 0.0
+  for at, gap in gaps { pull += @corrections[at] / gap }
+  1.0 - @slack() * pull
+}
+
+// Each coefficient adds under 2 epsilons of rounding error to a sum, a product or their quotient.
+fn Family.slack(self) -> F64 { 1.0 + 4.0 * F64(@centers.size + 4) * F64.epsilon() }
 
 // Returns at least E(reach), apart from rounding, as a number and a power of two to multiply it by.
 fn error_at(errors: [Scaled], reach: F64) -> (F64, F64) {

@@ -27,8 +27,10 @@ pub fn disks_for(family: Family) -> List<Disk> {
   for round in 1..=max_rounds {
     if pending.is_empty() { return disks }
 
-    // Most disks need only a little more, and a few need many times as much.
-    growth = min(1.0 + F64(round) / 64.0, 2.0)
+    // Most disks need only a little more, and a few need many times as much. A round of a high
+    // degree is slow, so it takes a longer stride.
+    stride = max(1.0 / 64.0, F64(disks.size) / 10_000.0)
+    growth = min(1.0 + F64(round) * stride, 2.0)
     var still_pending = List<Int>()
     for index in pending {
       // The guesses at a multiple root drop out here, as soon as one of their disks has grown.
@@ -37,8 +39,8 @@ pub fn disks_for(family: Family) -> List<Disk> {
       disks[index].radius = rounded_up(disks[index].radius * growth)
       if disks[index].radius >= family.root_bound { return one_cluster(family) }
 
-      // A round gets only a part of what's left, so that later ones have some too.
-      share = splits_left / (4 * pending.size)
+      // One hard disk mustn't use up what the others need.
+      share = splits_left / (pending.size + 1)
       var unused: Size = share
       if not is_wide_enough(family, disks[index], disks, edit unused) { still_pending.push(index) }
       splits_left -= share - unused
@@ -55,9 +57,9 @@ fn one_cluster(family: Family) -> List<Disk> {
   List.filled(family.centers.size, Disk { center: Complex { re: 0.0 }, radius: family.root_bound })
 }
 
-// A split takes time in proportion to the degree. So this allows a second or two in all up to
+// A split takes time in proportion to the degree. So this allows about two seconds in all up to
 // degree 1,000, and after that a time that grows with the square of the degree, as solving does.
-fn max_splits(degree: Size) -> Int { max(40_000_000 / (degree + 20), 40 * degree) }
+fn max_splits(degree: Size) -> Int { max(80_000_000 / (degree + 20), 80 * degree) }
 
 fn is_wide_enough(family: Family, disk: Disk, disks: [Disk], edit splits_left: Size) -> Bool {
   // Leaving out a cover is always safe, so this needn't allow for rounding.
