@@ -3,8 +3,9 @@
 //     roots = polyroots.solve([1.0, -1.2, 0.72], tolerance: 1e-9)  // z^2 - 1.2z + 0.72
 //     for cluster in roots.clusters { Console.print("{cluster.count} near {cluster.center}") }
 //
-// The coefficients are taken to be exact. The disks allow for every rounding in this package, but
-// not for any that went into the coefficients.
+// The disks allow for every rounding in this package. The coefficients are taken to be exact,
+// unless they come with errors, as in `errors: :fraction(0.01)`. Then the answer is true of their
+// whole family, which is every polynomial whose coefficients are within those errors.
 
 pub module
 
@@ -14,21 +15,34 @@ import ./src/aberth { refine }
 import ./src/clusters { all_disks, are_apart, clusters_of }
 import ./src/complex
 import ./src/disk
+import ./src/errors as coefficient_errors {
+  are_all_zero, can_cancel, error_sizes, fits, span_of_terms,
+}
+import ./src/family { family_around }
+import ./src/geometry { size_squared, square }
 import ./src/guesses { starting_guesses }
 import ./src/inclusion { disks_around }
 import ./src/scaled { Scaled }
 import ./src/stability { follows_from, verdict }
+import ./src/units { units }
+import ./src/widening { disks_for }
 
 pub type Complex = complex.Complex
 pub type Disk = disk.Disk
 pub type Cluster = clusters.Cluster
+pub type Errors = coefficient_errors.Errors
 pub type Verdict = stability.Verdict
 
 pub type Problem =
   | bad_tolerance
   // It holds the position of the first such coefficient.
   | not_finite(Int)
+  | wrong_error_count
+  // It holds the position of the first error that's negative or not finite.
+  | bad_error(Int)
+  | bad_fraction
   | zero_polynomial
+  | uncertain_degree
   | root_too_large
 
 Problem is Shown {
@@ -36,7 +50,11 @@ Problem is Shown {
     match self {
       :bad_tolerance => "the tolerance has to be a finite number that's 0 or more"
       :not_finite(index) => "the coefficient at index {index} isn't finite"
+      :wrong_error_count => "there has to be one error for each coefficient"
+      :bad_error(index) => "the error at index {index} has to be a finite number that's 0 or more"
+      :bad_fraction => "the fraction has to be a finite number that's 0 or more"
       :zero_polynomial => "the polynomial is 0, so every number is a root"
+      :uncertain_degree => "the first coefficient could be 0, so the degree is uncertain"
       :root_too_large => "a root is too large for an F64"
     }
   }
@@ -75,42 +93,60 @@ pub fn Roots.in_left_half_plane(self) -> Verdict {
 }
 
 // Finds the roots of a polynomial with real coefficients. See `solve_complex`.
-pub fn solve(coefficients: [F64], tolerance: F64) -> Roots fails Problem {
+pub fn solve(coefficients: [F64], tolerance: F64, errors: Errors = :fraction(0.0)) -> Roots
+    fails Problem {
   spec as_complex = coefficients.map(re => Complex { re })
 
   claim if succeeds {
-    has_shape_of(result, as_complex) and reports_tolerance(result, tolerance)
+    has_shape_of(result, as_complex, errors) and reports_tolerance(result, tolerance)
   }
 
-  claim if is_valid(as_complex, tolerance) { succeeds or fails :root_too_large } else { fails }
+  claim if is_valid(as_complex, errors, tolerance) {
+    succeeds or fails :root_too_large
+  } else {
+    fails
+  }
+
   claim terminates
 
-  solve_complex(coefficients.map(re => Complex { re }), tolerance)
+  solve_complex(coefficients.map(re => Complex { re }), tolerance, errors)
 }
 
 // Finds the roots of a polynomial, whose coefficients go from the highest power down to the
-// constant. Zeros at the front don't count toward the degree.
+// constant. Zeros at the front don't count toward the degree, as far as their errors are 0 too.
 //
 // The roots are refined until each cluster's radius is at most `tolerance * center.abs()`, or can't
-// be made smaller. So a tolerance of 0 refines them as far as they'll go.
-pub fn solve_complex(coefficients: [Complex], tolerance: F64) -> Roots fails Problem {
+// be made smaller. So a tolerance of 0 refines them as far as they'll go. With errors, they
+// always are, and the tolerance is only reported on.
+pub fn solve_complex(
+  coefficients: [Complex],
+  tolerance: F64,
+  errors: Errors = :fraction(0.0),
+) -> Roots fails Problem {
   claim if succeeds {
-    has_shape_of(result, coefficients) and reports_tolerance(result, tolerance)
+    has_shape_of(result, coefficients, errors) and reports_tolerance(result, tolerance)
   }
 
-  claim if is_valid(coefficients, tolerance) { succeeds or fails :root_too_large } else { fails }
+  claim if is_valid(coefficients, errors, tolerance) {
+    succeeds or fails :root_too_large
+  } else {
+    fails
+  }
+
   claim terminates
 
-  if not (tolerance.is_finite() and tolerance >= 0.0) { fail :bad_tolerance }
-  if coefficients.find_where(number => not number.is_finite()) is some(index) {
-    fail :not_finite(index)
-  }
-
-  first = coefficients.find_where(number => not number.is_zero()) else fail :zero_polynomial
-  last = coefficients.find_last_where(number => not number.is_zero()) else never
+  if not is_size(tolerance) { fail :bad_tolerance }
+  (first, last) = checked_span(coefficients, errors)
 
   // Each zero at the end is a factor of z, and dropping it divides by z with no rounding.
   zero_count = coefficients.size - 1 - last
+  if not are_all_zero(errors) {
+    family =
+      family_around(coefficients[first..=last], error_sizes(errors, coefficients)[first..=last])
+    if family.centers.any(center => not center.is_finite()) { fail :root_too_large }
+    return roots_in(disks_for(family), zero_count, tolerance)
+  }
+
   reduced = coefficients[first..=last].map(number => Scaled(number))
   var guesses = starting_guesses(reduced)
 
@@ -125,6 +161,29 @@ pub fn solve_complex(coefficients: [Complex], tolerance: F64) -> Roots fails Pro
   roots_at(reduced, guesses, zero_count, tolerance) else fail :root_too_large
 }
 
+// Refuses bad input, and returns the positions of the first and the last coefficient that count.
+fn checked_span(coefficients: [Complex], errors: Errors) -> (Size, Size) fails Problem {
+  if coefficients.find_where(number => not number.is_finite()) is some(index) {
+    fail :not_finite(index)
+  }
+
+  if not fits(errors, coefficients) { fail :wrong_error_count }
+  match errors {
+    :absolute(sizes) => {
+      if sizes.find_where(size => not is_size(size)) is some(index) { fail :bad_error(index) }
+    }
+    :fraction(share) => {
+      if not is_size(share) { fail :bad_fraction }
+    }
+  }
+
+  (first, last) = span_of_terms(errors, coefficients) else fail :zero_polynomial
+  if can_cancel(errors, coefficients, first) { fail :uncertain_degree }
+  (first, last)
+}
+
+fn is_size(number: F64) -> Bool { number.is_finite() and number >= 0.0 }
+
 // Returns what the guesses show about the roots, or none if one is too large for an F64.
 fn roots_at(reduced: [Scaled], guesses: [Scaled], zero_count: Size, tolerance: F64) -> Roots? {
   require reduced.size == guesses.size + 1
@@ -135,8 +194,15 @@ fn roots_at(reduced: [Scaled], guesses: [Scaled], zero_count: Size, tolerance: F
 
   claim if result is some(roots) { reports_tolerance(roots, tolerance) }
 
-  var disks = disks_around(reduced, guesses)
+  disks = disks_around(reduced, guesses)
   if disks.any(each => not each.center.is_finite()) { return none }
+  roots_in(disks, zero_count, tolerance)
+}
+
+// The disks are for all but the zero roots.
+fn roots_in(take disks: List<Disk>, zero_count: Size, tolerance: F64) -> Roots {
+  claim result.degree == (old disks).size + zero_count and result.zero_count == zero_count
+  claim reports_tolerance(result, tolerance)
 
   disks.grow_by(zero_count, Disk { center: Complex { re: 0.0 }, radius: 0.0 })
   disks.sort_by(each => (each.center.re, each.center.im))
@@ -167,22 +233,50 @@ spec fn reports_tolerance(roots: Roots, tolerance: F64) -> Bool {
     }
 }
 
-spec fn is_valid(coefficients: [Complex], tolerance: F64) -> Bool {
+spec fn is_valid(coefficients: [Complex], errors: Errors, tolerance: F64) -> Bool {
   0.0 <= tolerance < F64.infinity()
     and (every number in coefficients { number.re.is_finite() and number.im.is_finite() })
-    and any power in 0..coefficients.size { has_term(coefficients, power) }
-}
-
-// The degree is the highest power that has a term, and the count of zero roots is the lowest.
-spec fn has_shape_of(roots: Roots, coefficients: [Complex]) -> Bool {
-  has_term(coefficients, roots.degree)
-    and has_term(coefficients, roots.zero_count)
-    and every power in 0..coefficients.size {
-      if has_term(coefficients, power) { roots.zero_count <= power <= roots.degree }
+    and are_valid(errors, coefficients.size)
+    and any power in 0..coefficients.size {
+      is_degree(coefficients, errors, power) and not could_vanish(coefficients, errors, power)
     }
 }
 
-spec fn has_term(coefficients: [Complex], power: Int) -> Bool {
-  coefficients.get(coefficients.size - 1 - power) is some(number)
-    and (number.re != 0.0 or number.im != 0.0)
+spec fn are_valid(errors: Errors, count: Int) -> Bool {
+  match errors {
+    :absolute(sizes) => sizes.size == count and every size in sizes { 0.0 <= size < F64.infinity() }
+    :fraction(share) => 0.0 <= share < F64.infinity()
+  }
+}
+
+spec fn is_degree(coefficients: [Complex], errors: Errors, power: Int) -> Bool {
+  has_term(coefficients, errors, power)
+    and every higher in power + 1..coefficients.size { not has_term(coefficients, errors, higher) }
+}
+
+// Whether a term's error is as large as its coefficient, with no rounding.
+spec fn could_vanish(coefficients: [Complex], errors: Errors, power: Int) -> Bool {
+  index = coefficients.size - 1 - power
+  match errors {
+    :absolute(sizes) => coefficients.get(index) is some(number)
+      and sizes.get(index) is some(size)
+      and size_squared(number) <= square(units(size))
+    :fraction(share) => share >= 1.0
+  }
+}
+
+// The degree is the highest power that has a term, and the count of zero roots is the lowest.
+spec fn has_shape_of(roots: Roots, coefficients: [Complex], errors: Errors) -> Bool {
+  has_term(coefficients, errors, roots.degree)
+    and has_term(coefficients, errors, roots.zero_count)
+    and every power in 0..coefficients.size {
+      if has_term(coefficients, errors, power) { roots.zero_count <= power <= roots.degree }
+    }
+}
+
+// Whether some member of the family has a term of this power.
+spec fn has_term(coefficients: [Complex], errors: Errors, power: Int) -> Bool {
+  index = coefficients.size - 1 - power
+  (coefficients.get(index) is some(number) and (number.re != 0.0 or number.im != 0.0))
+    or (errors is :absolute(sizes) and sizes.get(index) is some(size) and size != 0.0)
 }

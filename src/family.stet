@@ -13,8 +13,10 @@
 // as many roots in the region as there are guesses in it. With good guesses the margin is nearly
 // |p(z)| / E(|z|), which is the very factor at which z becomes a root of some member.
 
+import ./aberth { refine }
 import ./complex { Complex }
 import ./disk { rounded_down, rounded_up }
+import ./guesses { starting_guesses }
 import ./inclusion { corrections_at }
 import ./scaled { Scaled, scale_factor, shifted }
 
@@ -30,9 +32,22 @@ pub type Family {
   errors: List<Scaled>,
 } where corrections.size == centers.size
 
+// The first coefficient isn't 0, and nor is some error.
+pub fn family_around(coefficients: [Complex], errors: [Scaled]) -> Family {
+  require errors.size == coefficients.size, coefficients.any(number => not number.is_zero())
+
+  claim result.centers.size == coefficients.size - 1
+
+  last = coefficients.find_last_where(number => not number.is_zero()) else never
+  reduced = coefficients[..=last].map(number => Scaled(number))
+  var guesses = starting_guesses(reduced)
+  refine(reduced, edit guesses, small_step: 0.0)
+  Family(reduced, guesses, coefficients.size - 1 - last, errors)
+}
+
 // The polynomial is `coefficients` times z^zero_count, and there's a guess for each of its other
-// roots. There's an error for each power, and some error isn't 0.
-pub fn Family.new(
+// roots.
+fn Family.new(
   coefficients: [Scaled],
   guesses: [Scaled],
   zero_count: Size,

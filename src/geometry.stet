@@ -39,7 +39,9 @@ pub spec fn is_left_of_axis(disk: Disk) -> Bool { units(disk.center.re) + units(
 
 pub spec fn is_right_of_axis(disk: Disk) -> Bool { units(disk.center.re) - units(disk.radius) >= 0 }
 
-spec fn size_squared(number: Complex) -> Int { square(units(number.re)) + square(units(number.im)) }
+pub spec fn size_squared(number: Complex) -> Int {
+  square(units(number.re)) + square(units(number.im))
+}
 
 pub proof fn squares_keep_order(a: Int, b: Int) {
   claim (a.abs() < b.abs()) == (square(a) < square(b))

@@ -1,11 +1,9 @@
 // Polynomials and numbers that several tests use.
 
 import random { Rng }
-import ../src/aberth { refine }
 import ../src/complex { Complex }
 import ../src/disk { Disk }
-import ../src/family { Family }
-import ../src/guesses { starting_guesses }
+import ../src/family { Family, family_around }
 import ../src/scaled { Scaled }
 
 pub fn reals(numbers: [F64]) -> List<Complex> { numbers.map(re => Complex { re }) }
@@ -32,11 +30,6 @@ pub fn disk_at(re: F64, im: F64, radius: F64) -> Disk {
   Disk { center: Complex { re, im }, radius }
 }
 
-// The first coefficient isn't 0.
 pub fn family_of(coefficients: [Complex], errors: [F64]) -> Family {
-  last = coefficients.find_last_where(number => not number.is_zero()) else panic("all are 0")
-  reduced = coefficients[..=last].map(number => Scaled(number))
-  var guesses = starting_guesses(reduced)
-  refine(reduced, edit guesses, small_step: 0.0)
-  Family(reduced, guesses, coefficients.size - 1 - last, reals(errors).map(error => Scaled(error)))
+  family_around(coefficients, reals(errors).map(error => Scaled(error)))
 }
