@@ -21,6 +21,7 @@ import ./src/errors as coefficient_errors {
 import ./src/family { family_around }
 import ./src/geometry { size_squared, square }
 import ./src/guesses { starting_guesses }
+import ./src/headroom { headroom_of }
 import ./src/inclusion { disks_around }
 import ./src/scaled { Scaled }
 import ./src/stability { follows_from, verdict }
@@ -31,6 +32,7 @@ pub type Complex = complex.Complex
 pub type Disk = disk.Disk
 pub type Cluster = clusters.Cluster
 pub type Errors = coefficient_errors.Errors
+pub type Region = stability.Region
 pub type Verdict = stability.Verdict
 
 pub type Problem =
@@ -159,6 +161,35 @@ pub fn solve_complex(
 
   refine(reduced, edit guesses, small_step: 0.0)
   roots_at(reduced, guesses, zero_count, tolerance) else fail :root_too_large
+}
+
+// Returns the headroom of a polynomial with real coefficients. See `headroom_complex`.
+pub fn headroom(coefficients: [F64], errors: Errors, region: Region) -> F64 fails Problem {
+  headroom_complex(coefficients.map(re => Complex { re }), errors, region)
+}
+
+// Returns a factor by which all the errors could be multiplied, with every root of every member
+// still in the region. So 1 or more shows that the family is stable.
+//
+// It's 0 if the coefficients themselves aren't stable, or can't be shown to be. Otherwise it's
+// infinite if all the errors are 0.
+pub fn headroom_complex(coefficients: [Complex], errors: Errors, region: Region) -> F64
+    fails Problem {
+  (first, last) = checked_span(coefficients, errors)
+  if not is_shown_stable(coefficients, region) { return 0.0 }
+  if are_all_zero(errors) { return F64.infinity() }
+
+  sizes = error_sizes(errors, coefficients)
+  headroom_of(family_around(coefficients[first..=last], sizes[first..=last]), region)
+}
+
+fn is_shown_stable(coefficients: [Complex], region: Region) -> Bool {
+  // The input has been checked, so this only fails if a root is too large.
+  roots = solve_complex(coefficients, tolerance: 0.0) catch _ { return false }
+  match region {
+    :unit_circle => roots.inside_unit_circle() == :yes
+    :left_half_plane => roots.in_left_half_plane() == :yes
+  }
 }
 
 // Refuses bad input, and returns the positions of the first and the last coefficient that count.

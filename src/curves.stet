@@ -9,6 +9,13 @@ import ./complex { Complex }
 import ./disk { Disk, rounded_down, rounded_up }
 import ./family { Family, is_gap }
 
+// A bound that's this share of a margin that's been seen isn't worth more work.
+pub const closeness = 0.95
+
+// A split takes time in proportion to the degree. So this allows about two seconds in all up to
+// degree 1,000, and after that a time that grows with the square of the degree, as solving does.
+pub fn max_splits(degree: Size) -> Int { max(80_000_000 / (degree + 20), 80 * degree) }
+
 // Places are measured from `origin`, so that even a tiny circle has distinct points.
 pub type Curve {
   shape: Shape,

@@ -6,15 +6,12 @@
 // so one that's wide enough stays so.
 
 import ./complex { Complex }
-import ./curves { edge_of }
+import ./curves { closeness, edge_of, max_splits }
 import ./disk { Disk, rounded_up }
 import ./family { Family }
 
 // This is enough rounds to go from the smallest F64 to infinity.
 const max_rounds = 2200
-
-// A margin that's known this closely, and isn't yet known to be over 1, is left for a wider disk.
-const closeness = 0.95
 
 pub fn disks_for(family: Family) -> List<Disk> {
   claim result.size == family.centers.size
@@ -57,14 +54,12 @@ fn one_cluster(family: Family) -> List<Disk> {
   List.filled(family.centers.size, Disk { center: Complex { re: 0.0 }, radius: family.root_bound })
 }
 
-// A split takes time in proportion to the degree. So this allows about two seconds in all up to
-// degree 1,000, and after that a time that grows with the square of the degree, as solving does.
-fn max_splits(degree: Size) -> Int { max(80_000_000 / (degree + 20), 80 * degree) }
-
 fn is_wide_enough(family: Family, disk: Disk, disks: [Disk], edit splits_left: Size) -> Bool {
   // Leaving out a cover is always safe, so this needn't allow for rounding.
   covers =
     disks.filter(other => (other.center - disk.center).quick_abs() < other.radius + disk.radius)
+
+  // A margin that's very near 1 is left for a wider disk.
   edge_of(disk, family, covers).least_margin(family, edit splits_left, (bound, seen) => {
     bound > 1.0 or seen <= 1.0 or bound >= closeness * seen
   }) > 1.0
