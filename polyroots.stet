@@ -24,7 +24,7 @@ import ./src/guesses { starting_guesses }
 import ./src/headroom { headroom_of }
 import ./src/inclusion { disks_around }
 import ./src/scaled { Scaled }
-import ./src/stability { follows_from, verdict }
+import ./src/stability { follows_from, side, verdict }
 import ./src/units { units }
 import ./src/widening { disks_for }
 
@@ -103,10 +103,12 @@ pub fn solve(coefficients: [F64], tolerance: F64, errors: Errors = :fraction(0.0
     has_shape_of(result, as_complex, errors) and reports_tolerance(result, tolerance)
   }
 
-  claim if is_valid(as_complex, errors, tolerance) {
-    succeeds or fails :root_too_large
+  claim if not 0.0 <= tolerance < F64.infinity() {
+    fails :bad_tolerance
+  } else if refusal(as_complex, errors) is some(problem) {
+    fails problem
   } else {
-    fails
+    succeeds or fails :root_too_large
   }
 
   claim terminates
@@ -129,10 +131,19 @@ pub fn solve_complex(
     has_shape_of(result, coefficients, errors) and reports_tolerance(result, tolerance)
   }
 
-  claim if is_valid(coefficients, errors, tolerance) {
-    succeeds or fails :root_too_large
+  claim if not 0.0 <= tolerance < F64.infinity() {
+    fails :bad_tolerance
+  } else if refusal(coefficients, errors) is some(problem) {
+    fails problem
   } else {
-    fails
+    succeeds or fails :root_too_large
+  }
+
+  // If the errors are all 0, the result comes from code that never sees them.
+  claim if succeeds and is_exact(errors) {
+    terms =
+      coefficients[coefficients.size - 1 - result.degree..coefficients.size - result.zero_count]
+    exact_roots(terms, result.zero_count, tolerance) is some(roots) and identical(result, roots)
   }
 
   claim terminates
@@ -149,7 +160,21 @@ pub fn solve_complex(
     return roots_in(disks_for(family), zero_count, tolerance)
   }
 
-  reduced = coefficients[first..=last].map(number => Scaled(number))
+  exact_roots(coefficients[first..=last], zero_count, tolerance) else fail :root_too_large
+}
+
+// Solves a polynomial that has no errors and no zeros at its ends. Returns none if a root is too
+// large for an F64.
+fn exact_roots(coefficients: [Complex], zero_count: Size, tolerance: F64) -> Roots? {
+  require not coefficients.is_empty()
+
+  claim if result is some(roots) {
+    roots.degree == coefficients.size - 1 + zero_count and roots.zero_count == zero_count
+  }
+
+  claim if result is some(roots) { reports_tolerance(roots, tolerance) }
+
+  reduced = coefficients.map(number => Scaled(number))
   var guesses = starting_guesses(reduced)
 
   // A disk's radius is up to about twice the degree times its guess's last step, so this is nearly
@@ -160,11 +185,17 @@ pub fn solve_complex(
   }
 
   refine(reduced, edit guesses, small_step: 0.0)
-  roots_at(reduced, guesses, zero_count, tolerance) else fail :root_too_large
+  roots_at(reduced, guesses, zero_count, tolerance)
 }
 
 // Returns the headroom of a polynomial with real coefficients. See `headroom_complex`.
 pub fn headroom(coefficients: [F64], errors: Errors, region: Region) -> F64 fails Problem {
+  spec as_complex = coefficients.map(re => Complex { re })
+
+  claim if refusal(as_complex, errors) is some(problem) { fails problem } else { succeeds }
+  claim if succeeds { has_ends_right(result, as_complex, errors, region) }
+  claim terminates
+
   headroom_complex(coefficients.map(re => Complex { re }), errors, region)
 }
 
@@ -175,6 +206,10 @@ pub fn headroom(coefficients: [F64], errors: Errors, region: Region) -> F64 fail
 // infinite if all the errors are 0.
 pub fn headroom_complex(coefficients: [Complex], errors: Errors, region: Region) -> F64
     fails Problem {
+  claim if refusal(coefficients, errors) is some(problem) { fails problem } else { succeeds }
+  claim if succeeds { has_ends_right(result, coefficients, errors, region) }
+  claim terminates
+
   (first, last) = checked_span(coefficients, errors)
   if not is_shown_stable(coefficients, region) { return 0.0 }
   if are_all_zero(errors) { return F64.infinity() }
@@ -184,16 +219,21 @@ pub fn headroom_complex(coefficients: [Complex], errors: Errors, region: Region)
 }
 
 fn is_shown_stable(coefficients: [Complex], region: Region) -> Bool {
+  claim if solve_complex(coefficients, 0.0) returns roots {
+    result == every each in all_disks(roots.clusters) { side(each, region) == :inside }
+  } else {
+    not result
+  }
+
   // The input has been checked, so this only fails if a root is too large.
   roots = solve_complex(coefficients, tolerance: 0.0) catch _ { return false }
-  match region {
-    :unit_circle => roots.inside_unit_circle() == :yes
-    :left_half_plane => roots.in_left_half_plane() == :yes
-  }
+  verdict(roots.clusters, region) == :yes
 }
 
 // Refuses bad input, and returns the positions of the first and the last coefficient that count.
 fn checked_span(coefficients: [Complex], errors: Errors) -> (Size, Size) fails Problem {
+  claim if refusal(coefficients, errors) is some(problem) { fails problem } else { succeeds }
+
   if coefficients.find_where(number => not number.is_finite()) is some(index) {
     fail :not_finite(index)
   }
@@ -209,6 +249,12 @@ fn checked_span(coefficients: [Complex], errors: Errors) -> (Size, Size) fails P
   }
 
   (first, last) = span_of_terms(errors, coefficients) else fail :zero_polynomial
+  spec degree = coefficients.size - 1 - first
+  prove is_degree(coefficients, errors, degree)
+  prove every power in 0..coefficients.size {
+    is_degree(coefficients, errors, power) == (power == degree)
+  }
+
   if can_cancel(errors, coefficients, first) { fail :uncertain_degree }
   (first, last)
 }
@@ -264,25 +310,58 @@ spec fn reports_tolerance(roots: Roots, tolerance: F64) -> Bool {
     }
 }
 
-spec fn is_valid(coefficients: [Complex], errors: Errors, tolerance: F64) -> Bool {
-  0.0 <= tolerance < F64.infinity()
-    and (every number in coefficients { number.re.is_finite() and number.im.is_finite() })
-    and are_valid(errors, coefficients.size)
-    and any power in 0..coefficients.size {
-      is_degree(coefficients, errors, power) and not could_vanish(coefficients, errors, power)
-    }
-}
-
-spec fn are_valid(errors: Errors, count: Int) -> Bool {
-  match errors {
-    :absolute(sizes) => sizes.size == count and every size in sizes { 0.0 <= size < F64.infinity() }
-    :fraction(share) => 0.0 <= share < F64.infinity()
+// The first reason to refuse the coefficients and their errors, if there is one.
+spec fn refusal(coefficients: [Complex], errors: Errors) -> Problem? {
+  if coefficients.find_where(each => not (each.re.is_finite() and each.im.is_finite()))
+      is some(index) {
+    return :not_finite(index)
   }
+
+  if errors is :absolute(sizes) {
+    if sizes.size != coefficients.size { return :wrong_error_count }
+    if sizes.find_where(size => not 0.0 <= size < F64.infinity()) is some(index) {
+      return :bad_error(index)
+    }
+  }
+
+  if errors is :fraction(share) and not 0.0 <= share < F64.infinity() { return :bad_fraction }
+
+  if not any power in 0..coefficients.size { has_term(coefficients, errors, power) } {
+    return :zero_polynomial
+  }
+
+  is_uncertain = any power in 0..coefficients.size {
+    is_degree(coefficients, errors, power) and could_vanish(coefficients, errors, power)
+  }
+
+  if is_uncertain { :uncertain_degree } else { none }
 }
 
 spec fn is_degree(coefficients: [Complex], errors: Errors, power: Int) -> Bool {
   has_term(coefficients, errors, power)
     and every higher in power + 1..coefficients.size { not has_term(coefficients, errors, higher) }
+}
+
+spec fn is_exact(errors: Errors) -> Bool {
+  match errors {
+    :absolute(sizes) => every size in sizes { size == 0.0 }
+    :fraction(share) => share == 0.0
+  }
+}
+
+// The headroom is 0 unless solving without errors gives a yes. Then it's infinite just if there are
+// none.
+spec fn has_ends_right(
+  factor: F64,
+  coefficients: [Complex],
+  errors: Errors,
+  region: Region,
+) -> Bool {
+  if is_shown_stable(coefficients, region) {
+    factor >= 0.0 and (factor == F64.infinity()) == is_exact(errors)
+  } else {
+    factor == 0.0
+  }
 }
 
 // Whether a term's error is as large as its coefficient, with no rounding.

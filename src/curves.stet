@@ -33,7 +33,8 @@ type Shape = circle(F64) | imaginary_axis
 // A place is an angle on a circle, and an imaginary part on the axis.
 data Mark { place: F64, margin: F64 }
 
-data Piece { from: Mark, to: Mark, margin: F64 }
+type Piece { from: Mark, to: Mark, margin: F64 }
+  claim 0.0 <= @margin < F64.infinity()
 
 pub fn edge_of(disk: Disk, family: Family, covers: [Disk] = []) -> Curve {
   offsets = family.centers.map(center => center - disk.center)
@@ -69,6 +70,8 @@ pub fn Curve.least_margin(
   is_settled: pure fn(F64, F64) -> Bool,
 ) -> F64 {
   require @offsets.size == family.centers.size
+
+  claim 0.0 <= result < F64.infinity()
 
   ends = @first_ends().map(place => @mark(family, place))
   var pieces = Heap<Piece>(), lowest_seen = F64.infinity()
@@ -133,7 +136,7 @@ fn Curve.piece(self, family: Family, from: Mark, to: Mark) -> Piece {
     // The ends' margins have paid for poor guesses already, so this is no use if that's much.
     trust = family.trust(gaps)
     margin = rounded_down(min(from.margin, to.margin) * (1.0 - loss) * trust)
-    if trust > 0.99 and margin > 0.0 { return Piece { from, to, margin } }
+    if trust > 0.99 and 0.0 < margin < F64.infinity() { return Piece { from, to, margin } }
   }
 
   // This takes every guess at its nearest at once, so it needs far shorter pieces if there are

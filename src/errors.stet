@@ -2,7 +2,9 @@
 
 import ./complex { Complex }
 import ./disk { Disk }
+import ./geometry { size_squared, square }
 import ./scaled { Scaled }
+import ./units { units }
 
 // An error is a distance in the complex plane, and its end is included.
 pub type Errors =
@@ -44,7 +46,14 @@ pub fn span_of_terms(errors: Errors, coefficients: [Complex]) -> (Size, Size)? {
 pub fn can_cancel(errors: Errors, coefficients: [Complex], index: Size) -> Bool {
   require fits(errors, coefficients), index < coefficients.size
 
+  claim if errors is :absolute(sizes)
+      and coefficients[index].is_finite()
+      and sizes[index].is_finite() {
+    result == (size_squared(coefficients[index]) <= square(units(sizes[index])))
+  }
+
   number = coefficients[index]
+  prove units(0.0) == 0
   match errors {
     :absolute(sizes) => Disk { center: number, radius: sizes[index] }.overlaps(Disk {
       center: Complex { re: 0.0 },

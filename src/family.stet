@@ -34,7 +34,8 @@ pub type Family {
 
 // The first coefficient isn't 0, and nor is some error.
 pub fn family_around(coefficients: [Complex], errors: [Scaled]) -> Family {
-  require errors.size == coefficients.size, coefficients.any(number => not number.is_zero())
+  require errors.size == coefficients.size
+  proved require coefficients.any(number => not number.is_zero())
 
   claim result.centers.size == coefficients.size - 1
 

@@ -6,7 +6,7 @@ import random
 // Each call takes at most a few seconds. This leaves room for a slow and busy machine.
 const time_limit = 30s
 
-type Failure { what: Text }
+data Failure { what: Text }
 
 fn check(is_true: Bool, what: Str) {
   if not is_true { fail Failure { what } }
