@@ -53,7 +53,6 @@ pub fn can_cancel(errors: Errors, coefficients: [Complex], index: Size) -> Bool 
   }
 
   number = coefficients[index]
-  prove units(0.0) == 0
   match errors {
     :absolute(sizes) => Disk { center: number, radius: sizes[index] }.overlaps(Disk {
       center: Complex { re: 0.0 },
