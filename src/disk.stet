@@ -119,6 +119,7 @@ pub fn enclosing(disks: [Disk]) -> Disk {
 // that its roundings aren't relative to its size.
 pub fn rounded_up(length: F64) -> F64 { length * (1.0 + 8.0 * F64.epsilon()) + 2e-323 }
 
+// The same for a length that mustn't be overstated. The result may be negative.
 pub inline fn rounded_down(length: F64) -> F64 { length * (1.0 - 8.0 * F64.epsilon()) - 2e-323 }
 
 // True only if every point of the other disk is in this one, and none is on its edge.

@@ -53,11 +53,9 @@ pub fn can_cancel(errors: Errors, coefficients: [Complex], index: Size) -> Bool 
   }
 
   number = coefficients[index]
+  zero = Disk { center: Complex { re: 0.0 }, radius: 0.0 }
   match errors {
-    :absolute(sizes) => Disk { center: number, radius: sizes[index] }.overlaps(Disk {
-      center: Complex { re: 0.0 },
-      radius: 0.0,
-    })
+    :absolute(sizes) => zero.overlaps(Disk { center: number, radius: sizes[index] })
     :fraction(share) => share >= 1.0 or number.is_zero()
   }
 }
