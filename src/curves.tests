@@ -137,3 +137,9 @@ test "a piece's bound allows for a bulge in the errors" {
   bound = edge_of(disk_at(1.0, 0.0, 1.0), family).bound_between(family, -0.1, 0.1)
   expect 0.97 * 1e30 / 8.0 < bound < 1e30 / 8.0
 }
+
+test "a piece with no end allows for roots that lie toward it" {
+  // The margin is (y - 2) / (0.25 y), which grows from 2 to 4.
+  family = family_of(with_roots([Complex { re: 0.0, im: 2.0 }]), [0.25, 0.0])
+  expect 1.999 < imaginary_axis(family).bound_between(family, 4.0, F64.infinity()) < 2.0
+}
