@@ -17,11 +17,7 @@ None.
 
 ## Other rules
 - Two disks overlap if they share a point, even if they only touch. Two that miss each other don't, however narrowly.
-- An error is a distance in the complex plane, even for a real coefficient, and its end is included.
-- Zeros at the front are dropped, and zeros at the end are zero roots, only as far as their errors are 0 too.
-- Disks are in proportion to how far the roots can really move, for repeated roots too.
-- The headroom is 0 if the given coefficients aren't stable, or can't be shown to be. Otherwise it's infinite just if all errors are 0.
-- Up to degree 12 the headroom is at least half of the true limit, unless moving each coefficient by 1e-12 of its size could make the polynomial unstable, or numbers are near overflow or underflow.
 - The zero polynomial isn't stable, so a constant's headroom ends where its error reaches its size.
-- Failures are reported in this order: the tolerance, a coefficient that isn't finite, a list of the wrong length, a bad error or fraction, the zero polynomial, and an uncertain degree. Only solving fails for a root that's too large.
+- A headroom that's too large for an F64 is the largest finite one, and one that underflows is 0.
+- With errors, one of a repeated root's disks may be wider than the others.
 - A call with errors takes a few seconds at most at degree 1,000.
