@@ -11,9 +11,13 @@ None.
 5. A "yes" or a "no" about stability is never wrong. If the answer depends on a disk that crosses the boundary, it's "undecided".
 6. Every call ends, with an answer or a reason why there's none.
 7. The result says that the tolerance was met just if every cluster is within it.
-8. What's said with errors is true of every member of the family, which is every polynomial whose coefficients are within their errors. That goes for the clusters, a "yes" and a "no".
+8. What's said with errors is true of every member of the family, which is every polynomial whose coefficients are within their errors. That goes for the clusters, and for a "yes" and a "no" about stability or about being real.
 9. A positive headroom is a promise: with the errors multiplied by it, or by any smaller factor, every member is stable.
-10. Calls without errors keep their answers and their speed. If all errors are 0, the result is exactly the one without errors.
+10. Allowing for errors changes neither the answers nor the speed of a call without them. If all errors are 0, the result is exactly the one without errors.
+11. A "yes" or a "no" about being real is never wrong. A cluster that has only zero roots always gets a "yes".
+12. A cluster that gets a "yes" about being real has its center exactly on the real axis.
+13. With real coefficients and no errors, a cluster of one root gets a "yes" or a "no" about being real if every other cluster's disks are more than ten times its radius from its center. Numbers near overflow or underflow are excused.
+14. Tidying a center changes no degree, count, stability answer, headroom or failure.
 
 ## Other rules
 - Two disks overlap if they share a point, even if they only touch. Two that miss each other don't, however narrowly.
