@@ -4,6 +4,7 @@ import ./complex { Complex }
 import ./disk { Disk, enclosing }
 import ./geometry { do_meet }
 import ./points { Point, disks_with_a_common_point_meet, holds }
+import ./stability { Verdict }
 
 // Roots that couldn't be separated from each other, or one root by itself.
 pub type Cluster {
@@ -15,6 +16,9 @@ pub type Cluster {
   pub readonly radius: F64,
   // Together these hold the cluster's roots and no others, though any one of them may be empty.
   pub readonly disks: List<Disk>,
+  // Yes if all of its roots are real, and then `center.im` is exactly 0. No if none of them is.
+  // Undecided if it has both kinds, or the disks can't tell.
+  pub readonly on_real_axis: Verdict,
 }
   claim @count == @disks.size and @count >= 1
   claim is_connected(@disks)
@@ -24,7 +28,15 @@ fn Cluster.new(take disks: List<Disk>) -> Cluster {
   proved require is_connected(disks)
 
   bounds = enclosing(disks)
-  Cluster { count: disks.size, center: bounds.center, radius: bounds.radius, disks }
+  on_real_axis: Verdict = if disks.all(disk => disk.center.is_zero() and disk.radius == 0.0) {
+    :yes
+  } else if disks.all(disk => disk.center.im.abs() > disk.radius) {
+    :no
+  } else {
+    :undecided
+  }
+
+  Cluster { count: disks.size, center: bounds.center, radius: bounds.radius, disks, on_real_axis }
 }
 
 // Returns the clusters in the order of their first disks.

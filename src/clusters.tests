@@ -38,3 +38,23 @@ test "two disks share a cluster exactly when a chain of overlaps joins them" (la
     }
   }
 }
+
+fn verdicts_on(disks: [Disk]) -> List<Verdict> {
+  clusters_of(disks).map(cluster => cluster.on_real_axis)
+}
+
+test "a cluster has no real root if each of its disks misses the axis, however narrowly" {
+  side = each(1.0, -1.0)
+  (touching, missing) = (disk_at(0.0, side, 1.0), disk_at(0.0, side, F64(1).nextafter(0.0)))
+  further = disk_at(0.0, 2.0 * side, 1.0)
+  expect verdicts_on([missing]) == [:no] and verdicts_on([missing, further]) == [:no]
+  expect verdicts_on([touching]) == [:undecided]
+    and verdicts_on([further, touching]) == [:undecided]
+  expect verdicts_on([disk_at(0.0, side, F64.infinity())]) == [:undecided]
+}
+
+test "zero roots are real, but a disk that covers them may hold any root" {
+  zero = disk_at(0.0, 0.0, 0.0)
+  expect verdicts_on([zero, zero]) == [:yes]
+  expect verdicts_on([zero, disk_at(0.0, 0.0, 5e-324)]) == [:undecided]
+}
