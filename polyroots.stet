@@ -14,6 +14,7 @@ must only panic explicitly
 import ./src/aberth { refine }
 import ./src/clusters { all_disks, are_apart, clusters_of }
 import ./src/complex
+import ./src/conjugates { mark_real_roots }
 import ./src/disk
 import ./src/errors as coefficient_errors {
   are_all_zero, can_cancel, error_sizes, fits, span_of_terms,
@@ -181,11 +182,25 @@ fn exact_roots(coefficients: [Complex], zero_count: Size, tolerance: F64) -> Roo
   // always small enough. If it isn't, go as far as the arithmetic allows.
   refine(reduced, edit guesses, small_step: tolerance / (4.0 * F64(reduced.size)))
   if roots_at(reduced, guesses, zero_count, tolerance) is some(roots) {
-    if roots.meets_tolerance or tolerance == 0.0 { return roots }
+    if roots.meets_tolerance or tolerance == 0.0 { return tidied(roots, coefficients, tolerance) }
   }
 
   refine(reduced, edit guesses, small_step: 0.0)
-  roots_at(reduced, guesses, zero_count, tolerance)
+  tidied(try roots_at(reduced, guesses, zero_count, tolerance), coefficients, tolerance)
+}
+
+// Marks the real roots, if the coefficients are real. Those have to be the given ones, since
+// scaling can round a tiny imaginary part to 0.
+//
+// This comes after the refining is over, so that it has no say in how far that goes.
+fn tidied(take roots: Roots, coefficients: [Complex], tolerance: F64) -> Roots {
+  if coefficients.any(number => number.im != 0.0) { return roots }
+
+  Roots { degree, zero_count, clusters: found, .. } = take roots
+  var marked = found
+  mark_real_roots(edit marked)
+  meets_tolerance = marked.all(cluster => is_within(cluster, tolerance))
+  Roots { degree, zero_count, clusters: marked, meets_tolerance }
 }
 
 // Returns the headroom of a polynomial with real coefficients. See `headroom_complex`.

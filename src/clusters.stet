@@ -39,6 +39,15 @@ fn Cluster.new(take disks: List<Disk>) -> Cluster {
   Cluster { count: disks.size, center: bounds.center, radius: bounds.radius, disks, on_real_axis }
 }
 
+// Records that the cluster's roots are real. The circle has to contain its disks.
+internal fn Cluster.mark_real(edit self, circle: Disk) {
+  proved require circle.center.im == 0.0
+
+  @center = circle.center
+  @radius = circle.radius
+  @on_real_axis = :yes
+}
+
 // Returns the clusters in the order of their first disks.
 pub fn clusters_of(disks: [Disk]) -> List<Cluster> {
   claim result.sum(cluster => cluster.count) == disks.size

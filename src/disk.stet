@@ -115,6 +115,12 @@ pub fn enclosing(disks: [Disk]) -> Disk {
   Disk { center, radius }
 }
 
+// Returns a disk that's centered on the real axis, and contains both this one and its mirror image.
+internal fn Disk.with_mirror_image(self) -> Disk {
+  radius = if @center.im == 0.0 { @radius } else { rounded_up(@radius + @center.im.abs()) }
+  Disk { center: Complex { re: @center.re }, radius }
+}
+
 // Makes up for several roundings in working out a length. The last term is for a length so small
 // that its roundings aren't relative to its size.
 pub fn rounded_up(length: F64) -> F64 { length * (1.0 + 8.0 * F64.epsilon()) + 2e-323 }

@@ -53,3 +53,20 @@ test "an enclosing disk is no larger than it has to be for one disk or two alike
   pair = enclosing([disk_at(1.0, 5.0, 1.0), disk_at(3.0, 5.0, 1.0)])
   expect pair.center == Complex { re: 2.0, im: 5.0 } and pair.radius.is_near(2.0, 1e-14)
 }
+
+test "a disk and its mirror image fit in one on the axis, with little to spare" (seed: u32) {
+  var rng = random.new(seed)
+  scale = [1.0, 1e-320, 1e-200, 1e280][rng.below(4)]
+  (center, radius) = (random_complex(edit rng, [0, 60][rng.below(2)]) * scale, rng.float() * scale)
+  both = Disk { center, radius }.with_mirror_image()
+
+  expect both.center == Complex { re: center.re }
+  expect contains(both, Disk { center, radius })
+  expect contains(both, disk_at(center.re, -center.im, radius))
+  expect both.radius <= (radius + center.im.abs()) * (1.0 + 1e-14) + 1e-322
+}
+
+test "a disk that's on the axis is its own mirror image" {
+  disk = disk_at(1.0, each(0.0, -0.0), 0.5)
+  expect disk.with_mirror_image() == disk and disk.with_mirror_image().center.im.bits() == 0
+}

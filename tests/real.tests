@@ -68,3 +68,70 @@ test "with errors, a no means that no member has a real root there" {
   expect answers(solve_complex(coefficients, 1e-9, :absolute([0.0, 1.5]))) == [:no]
   expect answers(solve_complex(coefficients, 1e-9, :absolute([0.0, 2.0]))) == [:undecided]
 }
+
+test "real roots are exactly on the axis" {
+  roots = solve([1.0, -3.0, 2.0], 1e-9)
+  expect counts(roots) == [1, 1] and roots.meets_tolerance
+  expect_at(roots, 1.0, 0.0, :yes)
+  expect_at(roots, 2.0, 0.0, :yes)
+}
+
+test "complex coefficients count as real if their imaginary parts are 0, and so do errors of 0" {
+  (given, im) = ([1.0, -3.0, 2.0], each(0.0, -0.0))
+  expect solve_complex(given.map(re => Complex { re, im }), 1e-9) == solve(given, 1e-9)
+  expect solve(given, 1e-9, :absolute([0.0, im, 0.0])) == solve(given, 1e-9)
+}
+
+test "the least imaginary part in any coefficient keeps a root from being called real" {
+  var coefficients = reals([1.0, -3.0, 2.0]).map(number => number * each(1.0, 1e300))
+  coefficients[each(0..3)].im = each(5e-324, -1e-40)
+  expect not answers(solve_complex(coefficients, 1e-9)).has(:yes)
+}
+
+test "a loop with two real poles and a pair" {
+  roots = solve([1.0, 2.3, 3.1, 1.7, 0.2], 1e-9)
+  expect counts(roots) == [1, 1, 1, 1]
+  expect_at(roots, -0.729669, 0.0, :yes)
+  expect_at(roots, -0.158388, 0.0, :yes)
+  expect_pair_at(roots, -0.705972, 1.110021)
+  expect roots.in_left_half_plane() == :yes and roots.inside_unit_circle() == :no
+}
+
+test "a lowpass filter with one real pole and two pairs" {
+  roots = solve([1.0, -2.975422, 3.806018, -2.545253, 0.88113, -0.125431], 1e-9)
+  expect counts(roots) == [1, 1, 1, 1, 1]
+  expect_at(roots, 0.509557, 0.0, :yes)
+  expect_pair_at(roots, 0.548273, 0.234135)
+  expect_pair_at(roots, 0.68466, 0.473093)
+}
+
+test "a real root beside zero roots" {
+  roots = solve([1.0, 1.0, 0.0, 0.0], 1e-9)
+  expect counts(roots) == [1, 2] and roots.zero_count == 2
+  expect_at(roots, -1.0, 0.0, :yes)
+  expect_at(roots, 0.0, 0.0, :yes)
+}
+
+test "the roots from 1 to 10 are all real" {
+  coefficients = [
+    1.0, -55.0, 1320.0, -18150.0, 157773.0, -902055.0, 3416930.0, -8409500.0, 12753576.0,
+    -10628640.0, 3628800.0,
+  ]
+
+  roots = solve(coefficients, 1e-9)
+  expect roots.clusters.size == 10
+  for root in 1..=10 { expect_at(roots, F64(root), 0.0, :yes) }
+}
+
+test "a comb filter of degree 1,000 has two real roots, or none" {
+  set_time_limit(120s)
+  (constant, real_roots) = each((-0.5, [-0.999307, 0.999307].list()), (0.5, List<F64>()))
+  roots = solve([1.0] + List.filled(999, 0.0) + [constant], 1e-9)
+  expect roots.clusters.size == 1000
+  expect answers(roots).count(answer => answer == :no) == 1000 - real_roots.size
+  for root in real_roots { expect_at(roots, root, 0.0, :yes) }
+}
+
+test "a repeated real root can't be told from a close pair" {
+  expect answers(solve([1.0, 2.0, 1.0], each(0.0, 1e-9))) == [:undecided]
+}
