@@ -21,6 +21,9 @@ fn expect_true_of(roots: Roots, known: [Complex]) {
     points = known.map(root => Disk { center: root, radius: 0.0 })
     held = points.filter(point => cluster.disks.any(disk => share_a_point(disk, point)))
     expect held.size == cluster.count and held.all(point => contains(bounds, point))
+    expect held.all(
+      point => cluster.on_real_axis != if point.center.im == 0.0 { :no } else { :yes }
+    )
   }
 
   expect roots.inside_unit_circle()

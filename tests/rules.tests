@@ -12,8 +12,8 @@ fn is_in(root: Complex, disk: Disk) -> Bool { contains(disk, Disk { center: root
 
 fn bounds(cluster: Cluster) -> Disk { Disk { center: cluster.center, radius: cluster.radius } }
 
-fn agrees(verdict: Verdict, is_stable: Bool) -> Bool {
-  verdict != if is_stable { :no } else { :yes }
+fn agrees(verdict: Verdict, is_true: Bool) -> Bool {
+  verdict != if is_true { :no } else { :yes }
 }
 
 fn are_clusters_apart(roots: Roots) -> Bool {
@@ -48,6 +48,7 @@ test "each cluster holds as many known roots as it says, and no verdict is wrong
   for cluster in roots.clusters {
     held = known.filter(root => cluster.disks.any(disk => is_in(root, disk)))
     expect held.size == cluster.count and held.all(root => is_in(root, bounds(cluster)))
+    expect held.all(root => agrees(cluster.on_real_axis, root.im == 0.0))
   }
 
   expect agrees(roots.inside_unit_circle(), known.all(z => z.re * z.re + z.im * z.im < 1.0))
