@@ -12,15 +12,17 @@ pub module
 must only panic explicitly
 
 import ./src/aberth { refine }
-import ./src/clusters { all_disks, are_apart, clusters_of }
+import ./src/clusters { all_disks, are_apart, are_only_zeros_real, clusters_of }
 import ./src/complex
-import ./src/conjugates { mark_real_roots }
+import ./src/conjugates {
+  are_lone_roots_decided, have_same_disks, is_each_yes_earned, mark_real_roots,
+}
 import ./src/disk
 import ./src/errors as coefficient_errors {
   are_all_zero, can_cancel, error_sizes, fits, span_of_terms,
 }
 import ./src/family { family_around }
-import ./src/geometry { size_squared, square }
+import ./src/geometry { is_origin, size_squared, square }
 import ./src/guesses { starting_guesses }
 import ./src/headroom { headroom_of }
 import ./src/inclusion { disks_around }
@@ -75,6 +77,7 @@ pub type Roots {
   claim @clusters.sum(cluster => cluster.count) == @degree
   claim are_apart(@clusters)
   claim all_disks(@clusters).count(is_origin) >= @zero_count
+  claim is_each_yes_earned(@clusters)
 
 // Whether every root is strictly inside the unit circle, as a stable digital filter's poles are.
 pub fn Roots.inside_unit_circle(self) -> Verdict {
@@ -104,6 +107,8 @@ pub fn solve(coefficients: [F64], tolerance: F64, errors: Errors = :fraction(0.0
     has_shape_of(result, as_complex, errors) and reports_tolerance(result, tolerance)
   }
 
+  claim if succeeds { reports_real_roots(result, is_exact(errors)) }
+
   claim if not 0.0 <= tolerance < F64.infinity() {
     fails :bad_tolerance
   } else if refusal(as_complex, errors) is some(problem) {
@@ -130,6 +135,10 @@ pub fn solve_complex(
 ) -> Roots fails Problem {
   claim if succeeds {
     has_shape_of(result, coefficients, errors) and reports_tolerance(result, tolerance)
+  }
+
+  claim if succeeds {
+    reports_real_roots(result, are_real(coefficients) and is_exact(errors))
   }
 
   claim if not 0.0 <= tolerance < F64.infinity() {
@@ -174,6 +183,7 @@ fn exact_roots(coefficients: [Complex], zero_count: Size, tolerance: F64) -> Roo
   }
 
   claim if result is some(roots) { reports_tolerance(roots, tolerance) }
+  claim if result is some(roots) { reports_real_roots(roots, are_real(coefficients)) }
 
   reduced = coefficients.map(number => Scaled(number))
   var guesses = starting_guesses(reduced)
@@ -194,6 +204,14 @@ fn exact_roots(coefficients: [Complex], zero_count: Size, tolerance: F64) -> Roo
 //
 // This comes after the refining is over, so that it has no say in how far that goes.
 fn tidied(take roots: Roots, coefficients: [Complex], tolerance: F64) -> Roots {
+  proved require reports_tolerance(roots, tolerance) and are_only_zeros_real(roots.clusters)
+
+  claim result.degree == (old roots).degree and result.zero_count == (old roots).zero_count
+  claim have_same_disks(result.clusters, (old roots).clusters)
+  claim result.inside_unit_circle() == (old roots).inside_unit_circle()
+  claim result.in_left_half_plane() == (old roots).in_left_half_plane()
+  claim reports_tolerance(result, tolerance) and reports_real_roots(result, are_real(coefficients))
+
   if coefficients.any(number => number.im != 0.0) { return roots }
 
   Roots { degree, zero_count, clusters: found, .. } = take roots
@@ -285,6 +303,7 @@ fn roots_at(reduced: [Scaled], guesses: [Scaled], zero_count: Size, tolerance: F
   }
 
   claim if result is some(roots) { reports_tolerance(roots, tolerance) }
+  claim if result is some(roots) { are_only_zeros_real(roots.clusters) }
 
   disks = disks_around(reduced, guesses)
   if disks.any(each => not each.center.is_finite()) { return none }
@@ -294,7 +313,7 @@ fn roots_at(reduced: [Scaled], guesses: [Scaled], zero_count: Size, tolerance: F
 // The disks are for all but the zero roots.
 fn roots_in(take disks: List<Disk>, zero_count: Size, tolerance: F64) -> Roots {
   claim result.degree == (old disks).size + zero_count and result.zero_count == zero_count
-  claim reports_tolerance(result, tolerance)
+  claim reports_tolerance(result, tolerance) and are_only_zeros_real(result.clusters)
 
   disks.grow_by(zero_count, Disk { center: Complex { re: 0.0 }, radius: 0.0 })
   disks.sort_by(each => (each.center.re, each.center.im))
@@ -313,8 +332,17 @@ fn is_within(cluster: Cluster, tolerance: F64) -> Bool {
 
 // The claims above are written in these terms.
 
-spec fn is_origin(each: Disk) -> Bool {
-  each.center.re == 0.0 and each.center.im == 0.0 and each.radius == 0.0
+// Roots only come in conjugate pairs if the coefficients are real and exact.
+spec fn reports_real_roots(roots: Roots, are_paired: Bool) -> Bool {
+  if are_paired {
+    are_lone_roots_decided(roots.clusters)
+  } else {
+    are_only_zeros_real(roots.clusters)
+  }
+}
+
+spec fn are_real(coefficients: [Complex]) -> Bool {
+  every number in coefficients { number.im == 0.0 }
 }
 
 // This says nothing if a center's distance from 0 overflows.

@@ -2,8 +2,10 @@
 
 import ./complex { Complex }
 import ./disk { Disk, enclosing }
-import ./geometry { do_meet }
-import ./points { Point, disks_with_a_common_point_meet, holds }
+import ./geometry { do_meet, is_origin, misses_real_axis }
+import ./points {
+  Point, disks_with_a_common_point_meet, holds, missing_the_axis_covers_every_point,
+}
 import ./stability { Verdict }
 
 // Roots that couldn't be separated from each other, or one root by itself.
@@ -22,6 +24,9 @@ pub type Cluster {
 }
   claim @count == @disks.size and @count >= 1
   claim is_connected(@disks)
+  claim if @on_real_axis == :yes { @center.im == 0.0 }
+  claim if has_only_zeros(@disks) { @on_real_axis == :yes }
+  claim (@on_real_axis == :no) == every disk in @disks { misses_real_axis(disk) }
 
 fn Cluster.new(take disks: List<Disk>) -> Cluster {
   require not disks.is_empty()
@@ -41,7 +46,7 @@ fn Cluster.new(take disks: List<Disk>) -> Cluster {
 
 // Records that the cluster's roots are real. The circle has to contain its disks.
 internal fn Cluster.mark_real(edit self, circle: Disk) {
-  proved require circle.center.im == 0.0
+  proved require @on_real_axis == :undecided and circle.center.im == 0.0
 
   @center = circle.center
   @radius = circle.radius
@@ -53,12 +58,13 @@ pub fn clusters_of(disks: [Disk]) -> List<Cluster> {
   claim result.sum(cluster => cluster.count) == disks.size
   claim is_permutation(all_disks(result), disks)
   claim are_apart(result)
+  claim are_only_zeros_real(result)
 
   var clusters = List<Cluster>(), rest = copy disks
   while not rest.is_empty() {
     invariant clusters.sum(cluster => cluster.count) + rest.size == disks.size
     invariant is_permutation(all_disks(clusters) + rest, disks)
-    invariant are_apart(clusters)
+    invariant are_apart(clusters) and are_only_zeros_real(clusters)
     invariant every cluster in clusters { is_clear_of(cluster.disks, rest) }
     decreases rest.size
 
@@ -115,6 +121,16 @@ spec fn is_connected(disks: [Disk]) -> Bool {
   }
 }
 
+pub spec fn has_only_zeros(disks: [Disk]) -> Bool {
+  every disk in disks { is_origin(disk) }
+}
+
+pub spec fn are_only_zeros_real(clusters: [Cluster]) -> Bool {
+  every cluster in clusters {
+    if cluster.on_real_axis == :yes { has_only_zeros(cluster.disks) }
+  }
+}
+
 pub spec fn all_disks(clusters: [Cluster]) -> [Disk] { clusters.flat_map(cluster => cluster.disks) }
 
 // No point is in two clusters, so no root can be counted by both.
@@ -125,5 +141,14 @@ pub proof fn no_point_is_shared(clusters: [Cluster], earlier: Size, later: Size,
     every b in clusters[later].disks { not (holds(a, point) and holds(b, point)) }
   } by {
     disks_with_a_common_point_meet(a, b, point)
+  }
+}
+
+// A cluster is never said to have no real root while any of its disks has a real point.
+pub proof fn no_leaves_out_every_real_point(cluster: Cluster, point: Point) {
+  require cluster.on_real_axis == :no, point.im == 0
+
+  claim every disk in cluster.disks { not holds(disk, point) } by {
+    missing_the_axis_covers_every_point(disk, point)
   }
 }

@@ -39,6 +39,14 @@ pub spec fn is_left_of_axis(disk: Disk) -> Bool { units(disk.center.re) + units(
 
 pub spec fn is_right_of_axis(disk: Disk) -> Bool { units(disk.center.re) - units(disk.radius) >= 0 }
 
+pub spec fn misses_real_axis(disk: Disk) -> Bool {
+  disk.center.im > disk.radius or -disk.center.im > disk.radius
+}
+
+pub spec fn is_origin(disk: Disk) -> Bool {
+  disk.center.re == 0.0 and disk.center.im == 0.0 and disk.radius == 0.0
+}
+
 pub spec fn size_squared(number: Complex) -> Int {
   square(units(number.re)) + square(units(number.im))
 }

@@ -3,9 +3,9 @@
 import ./disk { Disk }
 import ./geometry {
   do_meet, is_bounded, is_inside_circle, is_left_of_axis, is_outside_circle, is_right_of_axis,
-  square, squares_keep_order,
+  misses_real_axis, square, squares_keep_order,
 }
-import ./units { units }
+import ./units { negation_is_exact, order_is_exact, units }
 
 // The point `(re + im i) / divisor`, in units. This can be any point whose parts are rational.
 pub spec data Point { re: Int, im: Int, divisor: Int }
@@ -85,6 +85,29 @@ pub proof fn axis_sides_cover_every_point(disk: Disk, point: Point) {
 
   scale = point.divisor
   squares_keep_order(scale * units(disk.radius), point.re - scale * units(disk.center.re))
+}
+
+pub proof fn missing_the_axis_covers_every_point(disk: Disk, point: Point) {
+  claim if holds(disk, point) and misses_real_axis(disk) { point.im != 0 }
+
+  if holds(disk, point) and misses_real_axis(disk) {
+    negation_is_exact(disk.center.im)
+    order_is_exact(disk.radius, 0.0)
+    order_is_exact(disk.radius, disk.center.im)
+    order_is_exact(disk.radius, -disk.center.im)
+    scale = point.divisor
+    squares_keep_order(scale * units(disk.radius), point.im - scale * units(disk.center.im))
+  }
+}
+
+pub spec fn conjugate(point: Point) -> Point { Point { ..point, im: -point.im } }
+
+pub proof fn disk_on_the_axis_holds_conjugates(disk: Disk, point: Point) {
+  require disk.center.im == 0.0
+
+  claim holds(disk, conjugate(point)) == holds(disk, point)
+
+  prove units(disk.center.im) == 0
 }
 
 // One step is (x, y) and no longer than `first`, and another is (u, v) and no longer than `second`.
