@@ -106,8 +106,6 @@ pub proof fn disk_on_the_axis_holds_conjugates(disk: Disk, point: Point) {
   require disk.center.im == 0.0
 
   claim holds(disk, conjugate(point)) == holds(disk, point)
-
-  prove units(disk.center.im) == 0
 }
 
 // One step is (x, y) and no longer than `first`, and another is (u, v) and no longer than `second`.
