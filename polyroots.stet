@@ -127,7 +127,8 @@ pub fn solve(coefficients: [F64], tolerance: F64, errors: Errors = :fraction(0.0
 //
 // The roots are refined until each cluster's radius is at most `tolerance * center.abs()`, or can't
 // be made smaller. So a tolerance of 0 refines them as far as they'll go. With errors, they
-// always are, and the tolerance is only reported on.
+// always are, and the tolerance is only reported on. Centering a real root on the axis comes last,
+// and adds as much to its radius as the center moved.
 pub fn solve_complex(
   coefficients: [Complex],
   tolerance: F64,
