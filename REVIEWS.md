@@ -18,3 +18,23 @@ These follow from rules that README.md gives, but could hurt a user. The toleran
 3. **A loose tolerance can be missed where a tight one is met.** `[1, 2.7, -2]` at a tolerance of 20 gives `meets_tolerance` false, with a radius of 2.33 around -0.035 for the root 0.605. At 1e-9 it's true. Few callers would ask for 20, and no such miss turned up from 1e-20 to 1e-3.
 
 The gaps that the owner has already settled still behave as described: `[1, -1.9, 0.9]` is called stable, and (z - 2)^35 (z - 1)^2 is one cluster.
+
+## 2027-01-07, at e9a9729
+
+**No bug found.** This review looked where the one above didn't, and that one's three questions are still open.
+
+### What was tried
+All of it went through a program that adds the package with `stet add`, and isn't committed.
+- **Convergence:** 3 million polynomials, among them complex, palindromic and repeated ones, and ones that were turned to line up with the starting guesses. None failed. The widest clusters were all at repeated or nearly repeated roots.
+- **Uneven errors:** 60,000 real and complex families up to degree 12, with errors from 1e-300 to 0.1, often on just one coefficient, and with roots up to 50 orders of magnitude apart. None took over 0.2 s. For 12,000 of them, the disks' edges and the headroom were checked in 300-bit arithmetic. No disk was too small or out of proportion, and every headroom was between 70% and 100% of its limit.
+- **Errors near overflow and underflow:** 52,000 families with exactly known roots. No count, circle or headroom was wrong.
+- **The edge of the headroom's promise:** 14,500 polynomials whose roots are repeated up to 12 times, aimed just past the excuse of 1e-12. Each got over 90% of its limit. All of 3,300 critically damped loops with small errors, up to order 8, got their yes.
+- **Structured inputs:** 53 at about degree 1,000, such as windowed filters, cascaded combs, and Chebyshev and Mandelbrot polynomials, without errors and with six kinds. No call took over 2 s. Twelve at degree 10,000 took from 6 s to 90 s without errors, and the slowest has 200 roots that are each repeated 50 times.
+- **Against the package before the ticket (aeb8459):** 100,000 calls gave the same disks, stability answers and failures, and 20,000 the same headroom. Times were about the same, except with 1,000 or more zero roots beside many real ones. Those take up to twice as long, which is 0.07 s more for 100,000 zero roots.
+- **README.md's three programs** run, and the two whose output it shows print just that.
+
+### For the owner to decide
+1. **The headroom can be 0 for a polynomial that the package itself calls stable.** README.md says that 0 means that it isn't stable "or can't be shown to be", and allows for this above degree 12. But only one way of showing it is tried. Should the others count?
+   - (z^6 - 0.5)^20, which is 20 comb filters in a row and has exact coefficients, is a `:yes` for the circle with `:fraction(1e-12)`. Its headroom for those errors is 0, where the true limit is 287. Without errors it's `:undecided`, so adding errors makes its clusters narrower, from a radius of 0.127 to 0.089.
+   - (z + 0.5)^36 is a `:yes` for the circle at a tolerance of 1e-9. Its headroom with no errors is 0, and not infinite.
+2. **README.md's quantizing example panics if it's given an unstable design.** Put `[1.0, -3.9179, 5.7571, -3.7603, 0.9210]` in `designed`. That's a narrow lowpass filter to four places, which has a pole just past 1. Its headroom is rightly 0, and `Int(headroom.log2().floor())` then stops the program with "The value doesn't fit the type it's converted to." The example is right for its own filter, but readers will copy it, and demo/quantized.stet has the same line. Should it handle a headroom of 0?
