@@ -135,3 +135,27 @@ test "a comb filter of degree 1,000 has two real roots, or none" {
 test "a repeated real root can't be told from a close pair" {
   expect answers(solve([1.0, 2.0, 1.0], each(0.0, 1e-9))) == [:undecided]
 }
+
+const typing = Errors.fraction(F64.epsilon())
+
+test "a critically damped loop that's typed in decimals is undecided only if that's allowed for" {
+  for hundredths in 1..=99 {
+    typed = [1.0, F64(2 * hundredths) / 100.0, F64(hundredths * hundredths) / 10_000.0]
+    roots = solve(typed, 1e-9, typing)
+    expect counts(roots) == [2] and answers(roots) == [:undecided]
+  }
+
+  expect answers(solve([1.0, 0.6, 0.09], 1e-9)) == [:no, :no]
+}
+
+test "typing errors leave a ringing loop its noes, and take away an overdamped one's yeses" {
+  ringing = solve([1.0, 0.6, 0.0901], 1e-9, typing)
+  expect counts(ringing) == [1, 1]
+  expect_pair_at(ringing, -0.3, 0.01)
+
+  (errors, answer) = each((typing, Verdict.undecided), (Errors.fraction(0.0), Verdict.yes))
+  overdamped = solve([1.0, 0.6, 0.0899], 1e-9, errors)
+  expect counts(overdamped) == [1, 1]
+  expect_at(overdamped, -0.31, 0.0, answer)
+  expect_at(overdamped, -0.29, 0.0, answer)
+}

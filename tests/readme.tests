@@ -1,0 +1,12 @@
+// Readers copy README.md's programs, so those have to be the demos that are tested.
+
+const readme: [u8] = embed "../README.md"
+const ringing: [u8] = embed "../demo/ringing.stet"
+
+// README.md leaves out a demo's first comment, and imports the package as a user would.
+fn is_in_readme(demo: [u8]) -> Bool {
+  program = demo.cut_bytes("\nimport polyroots").1 else panic("a demo imports the package")
+  readme.contains(concat(["```stet\nimport local/polyroots", program, "```\n"]))
+}
+
+test "README.md shows how to ask whether a typed loop surely rings" { expect is_in_readme(ringing) }
