@@ -1,7 +1,9 @@
 // Readers copy README.md's programs, so those have to be the demos that are tested.
 
 const readme: [u8] = embed "../README.md"
+const quantized: [u8] = embed "../demo/quantized.stet"
 const ringing: [u8] = embed "../demo/ringing.stet"
+const sections: [u8] = embed "../demo/sections.stet"
 
 // README.md leaves out a demo's first comment, and imports the package as a user would.
 fn is_in_readme(demo: [u8]) -> Bool {
@@ -9,4 +11,8 @@ fn is_in_readme(demo: [u8]) -> Bool {
   readme.contains(concat(["```stet\nimport local/polyroots", program, "```\n"]))
 }
 
-test "README.md shows how to ask whether a typed loop surely rings" { expect is_in_readme(ringing) }
+test "README.md shows each of these demos just as it is" {
+  expect is_in_readme(quantized)
+  expect is_in_readme(ringing)
+  expect is_in_readme(sections)
+}
