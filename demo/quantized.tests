@@ -1,4 +1,8 @@
+import polyroots { Complex }
+import random { Rng }
 import system { FakeLog, FakeStdout }
+import ../tests/counting { count_in_disk }
+import ../tests/samples { disk_at, reals, with_roots }
 
 test "the filter needs 5 bits after the point" {
   var stdout = FakeStdout.new()
@@ -42,4 +46,50 @@ test "a design of another order needs no other change" {
   lines = printed_for([1.0, -1.2, 0.72])
   expect offer_in(lines) is some((_, bits)) and bits == 3
   expect lines.has("Stable as [1, -1.25, 0.75]: yes")
+}
+
+// Its poles may be at 0, barely inside the circle or past it, and it needn't begin with a 1.
+fn random_design(edit rng: Rng) -> List<F64> {
+  order = rng.between(1, 7)
+  var poles = List<Complex>()
+  while poles.size < order {
+    size =
+      [0.0, rng.float(), rng.float(), 1.0 - F64(1).ldexp(-rng.between(2, 30)), 1.05][rng.below(5)]
+    angle = if poles.size + 1 < order { 3.0 * rng.float() } else { 0.0 }
+    poles.push(Complex { re: angle.cos(), im: angle.sin() } * size)
+    if angle != 0.0 {
+      poles.push(Complex { re: angle.cos(), im: -angle.sin() } * size)
+    }
+  }
+
+  first = [1.0, 1.0, 0.3, -1000.0][rng.below(4)]
+  with_roots(poles).map(number => number.re * first)
+}
+
+fn is_stable(coefficients: [F64]) -> Bool {
+  count_in_disk(reals(coefficients), disk_at(0.0, 0.0, 1.0)) == coefficients.size - 1
+}
+
+test "any stable design is offered bits that keep it stable, and no other is offered any" (
+  seed: u32,
+) {
+  var rng = random.new(seed)
+  design = random_design(edit rng)
+  lines = printed_for(design)
+  (shown, bits) = offer_in(lines) else {
+    expect lines == ["The design can't be shown to be stable."]
+
+    // A design that's stable may only be turned down if a few roundings could change that.
+    expect polyroots.solve(design, 0.0, :fraction(1e-12)).inside_unit_circle() != :yes
+    return
+  }
+
+  errors = Errors.absolute([0.0] + List.filled(design.size - 1, F64(1).ldexp(-13)))
+  expect is_stable(design) and bits >= 0
+  expect 0.0 < shown <= polyroots.headroom(design, errors, :unit_circle)
+
+  listed = lines[lines.size - 1].trim_prefix("Stable as [").cut(']').0
+  stored = listed.split(',').map(number => number.trim().to_float() else panic("it's a number"))
+  expect stored.size == design.size and is_stable(stored)
+  expect stored[1..].all(number => number.ldexp(bits) == number.ldexp(bits).round())
 }
