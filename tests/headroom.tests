@@ -2,7 +2,7 @@
 
 import math { pi }
 import polyroots { Complex, Errors, Region, headroom, headroom_complex }
-import ./samples { reals, with_roots }
+import ./samples { combs, reals, with_roots }
 
 fn is_just_under(found: F64, limit: F64) -> Bool { 0.9 * limit <= found < limit }
 
@@ -43,6 +43,29 @@ test "the headroom can show a family to be stable where its disks can't" {
   (loop_gains, errors) = ([1.0, 2.0, 1.0], Errors.fraction(0.3))
   expect polyroots.solve(loop_gains, 1e-9, errors).in_left_half_plane() == :undecided
   expect headroom(loop_gains, errors, :left_half_plane) >= 1.0
+}
+
+test "a family that solving calls stable has a headroom of at least 1" {
+  (delay, count, limit) = each((6, 20, 286.8), (4, 21, 95.6))
+  (filter, errors) = (combs(delay, Complex { re: 0.5 }, count), Errors.fraction(1e-12))
+  expect polyroots.solve_complex(filter, 1e-9, errors).inside_unit_circle() == :yes
+  expect 1.0 <= headroom_complex(filter, errors, :unit_circle) < limit
+  expect headroom_complex(filter, errors, :left_half_plane) == 0.0
+}
+
+test "the same for the half-plane" {
+  (loop_gains, errors) = (combs(1, Complex { re: -0.5 }, 40), Errors.fraction(1e-20))
+  expect polyroots.solve_complex(loop_gains, 1e-9, errors).in_left_half_plane() == :yes
+  expect headroom_complex(loop_gains, errors, :left_half_plane) >= 1.0
+}
+
+test "combs in a row get no headroom that they don't have" {
+  (filter, errors) = (combs(6, Complex { re: 0.5 }, 20), Errors.fraction(1e-9))
+  expect polyroots.solve_complex(filter, 1e-9, errors).inside_unit_circle() == :undecided
+  expect headroom_complex(filter, errors, :unit_circle) < 0.2868
+
+  unstable = combs(6, Complex { re: each(1.0, 2.0) }, 20)
+  expect headroom_complex(unstable, :fraction(1e-12), :unit_circle) == 0.0
 }
 
 test "a lowpass filter has headroom at 12 bits, and too little at 4" {

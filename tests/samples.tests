@@ -33,3 +33,10 @@ pub fn disk_at(re: F64, im: F64, radius: F64) -> Disk {
 pub fn family_of(coefficients: [Complex], errors: [F64]) -> Family {
   family_around(coefficients, reals(errors).map(error => Scaled(error)))
 }
+
+// Multiplies out (z^delay - gain)^count, which is that many comb filters in a row.
+pub fn combs(delay: Int, gain: Complex, count: Int) -> List<Complex> {
+  var coefficients = List.filled(delay * count + 1, Complex { re: 0.0 })
+  for k, number in with_roots(List.filled(count, gain)) { coefficients[k * delay] = number }
+  coefficients
+}
