@@ -331,7 +331,29 @@ fn is_within(cluster: Cluster, tolerance: F64) -> Bool {
   cluster.radius.is_finite() and cluster.radius <= allowed
 }
 
+// The headroom never contradicts a yes from solving with the same errors, at any tolerance.
+pub proof fn yes_leaves_headroom(
+  coefficients: [Complex],
+  tolerance: F64,
+  errors: Errors,
+  region: Region,
+) {
+  require not is_exact(errors)
+
+  claim if solve_complex(coefficients, tolerance, errors) returns roots
+      and says_yes(roots, region) {
+    headroom_complex(coefficients, errors, region) returns factor and factor >= 1.0
+  }
+}
+
 // The claims above are written in these terms.
+
+spec fn says_yes(roots: Roots, region: Region) -> Bool {
+  match region {
+    :unit_circle => roots.inside_unit_circle() == :yes
+    :left_half_plane => roots.in_left_half_plane() == :yes
+  }
+}
 
 // Roots only come in conjugate pairs if the coefficients are real and exact.
 spec fn reports_real_roots(roots: Roots, are_paired: Bool) -> Bool {

@@ -5,7 +5,7 @@ import polyroots { Complex, Disk, Errors, Region, Roots, headroom_complex, solve
 import random { Rng }
 import ./counting { count_in_disk, count_in_left_half_plane }
 import ./exact { contains, share_a_point }
-import ./samples { disk_at, reals, with_roots }
+import ./samples { combs, disk_at, reals, with_roots }
 
 fn is_in(root: Complex, region: Region) -> Bool {
   match region {
@@ -181,6 +181,32 @@ test "at the headroom, even the member that's pushed hardest at the weakest poin
   }
 
   expect inside == known.size
+}
+
+test "a yes has a headroom from 1 to its limit, however often the roots repeat" (seed: u32) {
+  set_time_limit(120s)
+  var rng = random.new(seed)
+  (region, count) = (Region.all[rng.below(2)], rng.between(1, 42))
+  delay = if region == :unit_circle { rng.between(1, 2) } else { 1 }
+  turn = if region == :unit_circle and rng.chance(0.5) {
+    Complex { re: 0.0, im: 1.0 }
+  } else {
+    Complex { re: -1.0 }
+  }
+
+  // The coefficients are exact. On the boundary, a comb is at least this share of its terms' sizes.
+  least = (if region == :unit_circle { 1.0 / 3.0 } else { F64(0.5).sqrt() }).powi(count)
+  given = combs(delay, turn * 0.5, count)
+  share = least * [0.99, 0.97, 0.5, 1e-3, 1e-9, 1e-20][rng.below(6)]
+  roots = solve_complex(given, [0.0, 1e-9, 10.0][rng.below(3)], :fraction(share))
+  answer = if region == :unit_circle {
+    roots.inside_unit_circle()
+  } else {
+    roots.in_left_half_plane()
+  }
+
+  factor = headroom_complex(given, :fraction(share), region)
+  expect factor < least / share and (factor >= 1.0 or answer != :yes)
 }
 
 test "any numbers at all give an answer or a reason" (terms: List<(Complex, F64)>, share: F64?) {

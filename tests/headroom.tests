@@ -59,6 +59,12 @@ test "the same for the half-plane" {
   expect headroom_complex(loop_gains, errors, :left_half_plane) >= 1.0
 }
 
+test "the same for a constant that's only just larger than its error" {
+  (constant, errors) = ([Complex { re: 1e17, im: 8.13 }], Errors.absolute([1e17]))
+  expect polyroots.solve_complex(constant, 1e-9, errors).inside_unit_circle() == :yes
+  expect headroom_complex(constant, errors, each(Region.all)) == 1.0
+}
+
 test "combs in a row get no headroom that they don't have" {
   (filter, errors) = (combs(6, Complex { re: 0.5 }, 20), Errors.fraction(1e-9))
   expect polyroots.solve_complex(filter, 1e-9, errors).inside_unit_circle() == :undecided
