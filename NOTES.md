@@ -18,6 +18,7 @@ None.
 12. A cluster that gets a "yes" about being real has its center exactly on the real axis.
 13. With real coefficients and no errors, a cluster of one root gets a "yes" or a "no" about being real if every other cluster's disks are more than ten times its radius from its center. Numbers near overflow or underflow are excused.
 14. Tidying a center changes no degree, count, stability answer, headroom or failure.
+15. If solving with errors gives a "yes" for a region, the headroom for those errors and that region is at least 1, unless they're all 0.
 
 ## Other rules
 - Two disks overlap if they share a point, even if they only touch. Two that miss each other don't, however narrowly.

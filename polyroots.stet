@@ -21,15 +21,15 @@ import ./src/disk
 import ./src/errors as coefficient_errors {
   are_all_zero, can_cancel, error_sizes, fits, span_of_terms,
 }
-import ./src/family { family_around }
+import ./src/family { Family, family_around }
 import ./src/geometry { is_origin, size_squared, square }
 import ./src/guesses { starting_guesses }
 import ./src/headroom { headroom_of }
 import ./src/inclusion { disks_around }
 import ./src/scaled { Scaled }
-import ./src/stability { follows_from, side, verdict }
+import ./src/stability { are_inside, follows_from, side, verdict }
 import ./src/units { units }
-import ./src/widening { disks_for }
+import ./src/widening { could_fit, disks_for }
 
 pub type Complex = complex.Complex
 pub type Disk = disk.Disk
@@ -157,6 +157,19 @@ pub fn solve_complex(
     exact_roots(terms, result.zero_count, tolerance) is some(roots) and identical(result, roots)
   }
 
+  // Otherwise a yes comes from the family's disks, in which the tolerance has no say.
+  claim if is_size(tolerance)
+      and not is_exact(errors)
+      and checked_span(coefficients, errors) returns (first, last) {
+    every region: Region {
+      (succeeds and is_all_inside(result, region)) == gets_yes(
+        family_between(first, last, coefficients, errors),
+        coefficients.size - 1 - last,
+        region,
+      )
+    }
+  }
+
   claim terminates
 
   if not is_size(tolerance) { fail :bad_tolerance }
@@ -165,13 +178,39 @@ pub fn solve_complex(
   // Each zero at the end is a factor of z, and dropping it divides by z with no rounding.
   zero_count = coefficients.size - 1 - last
   if not are_all_zero(errors) {
-    family =
-      family_around(coefficients[first..=last], error_sizes(errors, coefficients)[first..=last])
-    if family.centers.any(center => not center.is_finite()) { fail :root_too_large }
-    return roots_in(disks_for(family), zero_count, tolerance)
+    family = family_between(first, last, coefficients, errors)
+    return family_roots(family, zero_count, tolerance) else fail :root_too_large
   }
 
   exact_roots(coefficients[first..=last], zero_count, tolerance) else fail :root_too_large
+}
+
+// The family of the coefficients that count, as `checked_span` finds them.
+fn family_between(first: Size, last: Size, coefficients: [Complex], errors: Errors) -> Family {
+  proved require fits(errors, coefficients), first <= last < coefficients.size
+  proved require not coefficients[first].is_zero()
+
+  claim result.centers.size == last - first
+
+  family_around(coefficients[first..=last], error_sizes(errors, coefficients)[first..=last])
+}
+
+// Returns none if a root is too large for an F64.
+fn family_roots(family: Family, zero_count: Size, tolerance: F64) -> Roots? {
+  claim if result is some(roots) {
+    roots.degree == family.centers.size + zero_count and roots.zero_count == zero_count
+  }
+
+  claim if result is some(roots) {
+    reports_tolerance(roots, tolerance) and are_only_zeros_real(roots.clusters)
+  }
+
+  claim every region: Region {
+    (result is some(roots) and is_all_inside(roots, region)) == gets_yes(family, zero_count, region)
+  }
+
+  if family.centers.any(center => not center.is_finite()) { return none }
+  roots_in(disks_for(family), zero_count, tolerance)
 }
 
 // Solves a polynomial that has no errors and no zeros at its ends. Returns none if a root is too
@@ -228,6 +267,10 @@ pub fn headroom(coefficients: [F64], errors: Errors, region: Region) -> F64 fail
 
   claim if refusal(as_complex, errors) is some(problem) { fails problem } else { succeeds }
   claim if succeeds { has_ends_right(result, as_complex, errors, region) }
+  claim if succeeds {
+    headroom_complex(as_complex, errors, region) returns same and same == result
+  }
+
   claim terminates
 
   headroom_complex(coefficients.map(re => Complex { re }), errors, region)
@@ -236,20 +279,62 @@ pub fn headroom(coefficients: [F64], errors: Errors, region: Region) -> F64 fail
 // Returns a factor by which all the errors could be multiplied, with every root of every member
 // still in the region. So 1 or more shows that the family is stable.
 //
-// It's 0 if the coefficients themselves aren't stable, or can't be shown to be. Otherwise it's
-// infinite if all the errors are 0.
+// If solving with these errors gives a yes, it's at least 1. It's 0 unless either that or solving
+// without them, at a tolerance of 0, gives one. With a yes and no errors, it's infinite.
 pub fn headroom_complex(coefficients: [Complex], errors: Errors, region: Region) -> F64
     fails Problem {
   claim if refusal(coefficients, errors) is some(problem) { fails problem } else { succeeds }
   claim if succeeds { has_ends_right(result, coefficients, errors, region) }
+
+  // Only a yes from solving, with the errors or without them, makes it positive.
+  claim if succeeds and result > 0.0 and not is_shown_stable(coefficients, region) {
+    solve_complex(coefficients, 0.0, errors) returns roots and is_all_inside(roots, region)
+  }
+
+  // It never contradicts a yes from solving with the same errors, at any tolerance.
+  claim every tolerance: F64 {
+    if solve_complex(coefficients, tolerance, errors) returns roots and says_yes(roots, region) {
+      is_exact(errors) or (succeeds and result >= 1.0)
+    }
+  }
+
   claim terminates
 
   (first, last) = checked_span(coefficients, errors)
-  if not is_shown_stable(coefficients, region) { return 0.0 }
-  if are_all_zero(errors) { return F64.infinity() }
+  is_stable = is_shown_stable(coefficients, region)
+  if are_all_zero(errors) {
+    return if is_stable { F64.infinity() } else { 0.0 }
+  }
 
-  sizes = error_sizes(errors, coefficients)
-  headroom_of(family_around(coefficients[first..=last], sizes[first..=last]), region)
+  family = family_between(first, last, coefficients, errors)
+  zero_count = coefficients.size - 1 - last
+  prove checked_span(coefficients, errors) returns span and span == (first, last)
+  prove not is_exact(errors)
+  prove every tolerance: F64 {
+    if solve_complex(coefficients, tolerance, errors) returns roots {
+      is_all_inside(roots, region) == gets_yes(family, zero_count, region)
+    }
+  }
+
+  // The family's disks can show it to be stable where the disks without errors are too wide, and
+  // where the bound along the boundary falls short. They're slow, so they're asked last.
+  if is_stable {
+    factor = headroom_of(family, region)
+    if factor < 1.0 and is_family_shown_stable(family, zero_count, region) { 1.0 } else { factor }
+  } else if is_family_shown_stable(family, zero_count, region) {
+    max(headroom_of(family, region), 1.0)
+  } else {
+    0.0
+  }
+}
+
+// Whether solving with the errors would give a yes.
+fn is_family_shown_stable(family: Family, zero_count: Size, region: Region) -> Bool {
+  claim result == gets_yes(family, zero_count, region)
+
+  could_fit(family, region)
+    and family_roots(family, zero_count, 0.0) is some(roots)
+    and verdict(roots.clusters, region) == :yes
 }
 
 fn is_shown_stable(coefficients: [Complex], region: Region) -> Bool {
@@ -315,6 +400,9 @@ fn roots_at(reduced: [Scaled], guesses: [Scaled], zero_count: Size, tolerance: F
 fn roots_in(take disks: List<Disk>, zero_count: Size, tolerance: F64) -> Roots {
   claim result.degree == (old disks).size + zero_count and result.zero_count == zero_count
   claim reports_tolerance(result, tolerance) and are_only_zeros_real(result.clusters)
+  claim every region: Region {
+    is_all_inside(result, region) == are_stable(old disks, zero_count, region)
+  }
 
   disks.grow_by(zero_count, Disk { center: Complex { re: 0.0 }, radius: 0.0 })
   disks.sort_by(each => (each.center.re, each.center.im))
@@ -331,21 +419,6 @@ fn is_within(cluster: Cluster, tolerance: F64) -> Bool {
   cluster.radius.is_finite() and cluster.radius <= allowed
 }
 
-// The headroom never contradicts a yes from solving with the same errors, at any tolerance.
-pub proof fn yes_leaves_headroom(
-  coefficients: [Complex],
-  tolerance: F64,
-  errors: Errors,
-  region: Region,
-) {
-  require not is_exact(errors)
-
-  claim if solve_complex(coefficients, tolerance, errors) returns roots
-      and says_yes(roots, region) {
-    headroom_complex(coefficients, errors, region) returns factor and factor >= 1.0
-  }
-}
-
 // The claims above are written in these terms.
 
 spec fn says_yes(roots: Roots, region: Region) -> Bool {
@@ -353,6 +426,23 @@ spec fn says_yes(roots: Roots, region: Region) -> Bool {
     :unit_circle => roots.inside_unit_circle() == :yes
     :left_half_plane => roots.in_left_half_plane() == :yes
   }
+}
+
+spec fn is_all_inside(roots: Roots, region: Region) -> Bool {
+  are_inside(all_disks(roots.clusters), region)
+}
+
+// Whether a family's roots fit in F64s, and its disks show it to be stable.
+spec fn gets_yes(family: Family, zero_count: Int, region: Region) -> Bool {
+  opaque
+
+  family.centers.all(center => center.is_finite())
+    and disks_for(family) returns _
+    and are_stable(disks_for(family), zero_count, region)
+}
+
+spec fn are_stable(disks: [Disk], zero_count: Int, region: Region) -> Bool {
+  are_inside(disks, region) and (zero_count == 0 or region == :unit_circle)
 }
 
 // Roots only come in conjugate pairs if the coefficients are real and exact.
@@ -415,18 +505,17 @@ spec fn is_exact(errors: Errors) -> Bool {
   }
 }
 
-// The headroom is 0 unless solving without errors gives a yes. Then it's infinite just if there are
-// none.
+// With errors, the headroom is finite. With none, it's infinite if solving gives a yes, or else 0.
 spec fn has_ends_right(
   factor: F64,
   coefficients: [Complex],
   errors: Errors,
   region: Region,
 ) -> Bool {
-  if is_shown_stable(coefficients, region) {
-    factor >= 0.0 and (factor == F64.infinity()) == is_exact(errors)
+  if is_exact(errors) {
+    factor == if is_shown_stable(coefficients, region) { F64.infinity() } else { 0.0 }
   } else {
-    factor == 0.0
+    0.0 <= factor < F64.infinity()
   }
 }
 

@@ -9,7 +9,7 @@ import ./geometry {
 import ./points {
   Point, axis_sides_cover_every_point, circle_sides_cover_every_point, holds, is_in_unit_circle,
 }
-import ./units { negation_is_exact, order_is_exact, whole_units }
+import ./units { negation_is_exact, order_is_exact, units, whole_units }
 
 // Neither region includes its boundary.
 pub type Region = unit_circle | left_half_plane
@@ -21,6 +21,7 @@ pub type Side = inside | outside | crossing
 
 pub fn verdict(clusters: [Cluster], region: Region) -> Verdict {
   claim follows_from(result, clusters, region)
+  claim (result == :yes) == are_inside(all_disks(clusters), region)
 
   // One disk that's outside isn't enough for a no, since its cluster's roots may be in the others.
   if clusters.all(cluster => is_all_on(cluster, :inside, region)) {
@@ -37,6 +38,8 @@ fn is_all_on(cluster: Cluster, wanted: Side, region: Region) -> Bool {
 }
 
 pub fn side(disk: Disk, region: Region) -> Side {
+  claim (result == :inside) == is_inside(disk, region)
+
   match region {
     :unit_circle => side_of_unit_circle(disk)
     :left_half_plane => side_of_imaginary_axis(disk)
@@ -117,6 +120,33 @@ pub proof fn axis_side_is_right(disk: Disk) {
 
   claim (side(disk, :left_half_plane) == :inside) == (disk.center.re + disk.radius < 0.0)
   claim (side(disk, :left_half_plane) == :outside) == (disk.center.re - disk.radius >= 0.0)
+}
+
+pub spec fn are_inside(disks: [Disk], region: Region) -> Bool {
+  every disk in disks { is_inside(disk, region) }
+}
+
+spec fn is_inside(disk: Disk, region: Region) -> Bool {
+  match region {
+    :unit_circle => is_inside_circle(disk)
+    :left_half_plane => disk.radius < -disk.center.re
+  }
+}
+
+// Widening a disk never brings it into the region.
+pub proof fn no_wider_disk_is_inside(disk: Disk, region: Region) {
+  require disk.radius >= 0.0, not is_inside(disk, region)
+
+  claim every wide: Disk {
+    if identical(wide.center, disk.center) and wide.radius >= disk.radius {
+      not is_inside(wide, region)
+    }
+  } by {
+    if disk.radius.is_finite() and wide.radius.is_finite() {
+      order_is_exact(wide.radius, disk.radius)
+      squares_keep_order(units(1.0) - units(disk.radius), units(1.0) - units(wide.radius))
+    }
+  }
 }
 
 pub spec fn is_in(point: Point, region: Region) -> Bool {

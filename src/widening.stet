@@ -9,19 +9,20 @@ import ./complex { Complex }
 import ./curves { closeness, edge_of, max_splits }
 import ./disk { Disk, rounded_up }
 import ./family { Family }
+import ./stability { Region, are_inside, no_wider_disk_is_inside, side }
 
 // This is enough rounds to go from the smallest F64 to infinity.
 const max_rounds = 2200
 
 pub fn disks_for(family: Family) -> List<Disk> {
   claim result.size == family.centers.size
+  claim identical(result, one_cluster(family)) or have_only_grown(result, family)
 
-  var disks = List.filled_by(family.centers.size, index => {
-    Disk { center: family.centers[index], radius: first_radius(family, index) }
-  })
-
+  var disks = List.filled_by(family.centers.size, index => first_disk(family, index))
   var pending = List.filled_by(disks.size, index => index), splits_left = max_splits(disks.size)
   for round in 1..=max_rounds {
+    invariant have_only_grown(disks, family)
+
     if pending.is_empty() { return disks }
 
     // Most disks need only a little more, and a few need many times as much. A round of a high
@@ -30,10 +31,12 @@ pub fn disks_for(family: Family) -> List<Disk> {
     growth = min(1.0 + F64(round) * stride, 2.0)
     var still_pending = List<Int>()
     for index in pending {
+      invariant have_only_grown(disks, family)
+
       // The guesses at a multiple root drop out here, as soon as one of their disks has grown.
       if disks.any(other => other.surrounds(disks[index])) { continue }
 
-      disks[index].radius = rounded_up(disks[index].radius * growth)
+      disks[index].radius = widened(disks[index].radius, growth)
       if disks[index].radius >= family.root_bound { return one_cluster(family) }
 
       // One hard disk mustn't use up what the others need.
@@ -47,6 +50,41 @@ pub fn disks_for(family: Family) -> List<Disk> {
   }
 
   one_cluster(family)
+}
+
+fn widened(radius: F64, growth: F64) -> F64 {
+  proved require 1.0 <= growth <= 2.0
+
+  claim if radius >= 0.0 { result >= radius }
+
+  prove if radius >= 0.0 { radius * growth >= radius }
+  rounded_up(radius * growth)
+}
+
+// False only if `disks_for` would reach out of the region. It's much quicker than that, since it
+// widens no disk.
+pub fn could_fit(family: Family, region: Region) -> Bool {
+  claim if disks_for(family) returns disks and are_inside(disks, region) { result }
+
+  if one_cluster(family).all(disk => side(disk, region) == :inside) { return true }
+
+  for index in 0..family.centers.size {
+    // No radius is negative, but that isn't proved, so it isn't relied on.
+    disk = first_disk(family, index)
+    if disk.radius >= 0.0 and side(disk, region) != :inside {
+      proof no_wider_disk_is_inside(disk, region)
+      prove not are_inside(one_cluster(family), region)
+      prove every disks: [Disk] {
+        if have_only_grown(disks, family) {
+          has_only_grown(disks[index], disk) and not are_inside(disks, region)
+        }
+      }
+
+      return false
+    }
+  }
+
+  true
 }
 
 // No disk needs to be wider than this one, which holds all of the roots by itself.
@@ -69,7 +107,7 @@ fn is_wide_enough(family: Family, disk: Disk, disks: [Disk], edit splits_left: S
 //
 // Around a circle, the geometric mean of the distance to a point is the larger of the radius and
 // the center's distance. This finds the radius at which those distances give a margin of 1.
-fn first_radius(family: Family, index: Size) -> F64 {
+fn first_disk(family: Family, index: Size) -> Disk {
   require index < family.centers.size
 
   center = family.centers[index]
@@ -85,5 +123,14 @@ fn first_radius(family: Family, index: Size) -> F64 {
   }
 
   // Rounding up puts a guess in its disk even if it's too small for an F64 to hold exactly.
-  rounded_up(exponent.exp2())
+  Disk { center, radius: rounded_up(exponent.exp2()) }
+}
+
+spec fn have_only_grown(disks: [Disk], family: Family) -> Bool {
+  disks.size == family.centers.size
+    and every index in 0..disks.size { has_only_grown(disks[index], first_disk(family, index)) }
+}
+
+spec fn has_only_grown(disk: Disk, first: Disk) -> Bool {
+  identical(disk.center, first.center) and if first.radius >= 0.0 { disk.radius >= first.radius }
 }

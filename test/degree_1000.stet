@@ -34,6 +34,23 @@ fn main() {
     check(0.9 < found * 3.0 * share < 1.0, "the comb's headroom is just under its limit")
   }
 
+  // The bound along the circle is just under 1 here, so the disks have to be widened as well.
+  narrow = [1.0] + List.filled(999, 0.0) + [-0.001]
+  close =
+    timed("a headroom near 1", () => polyroots.headroom(narrow, :fraction(0.99), :unit_circle))
+  check(0.9 < close < 1.009, "the narrow comb's headroom is just under its limit")
+
+  // This is (z^50 - 0.5)^20, which only its disks with errors show to be stable.
+  var combs = List.filled(1001, 0.0), term = 1.0
+  for k in 0..=20 {
+    combs[50 * k] = term
+    term = term * F64(k - 20) / F64(2 * k + 2)
+  }
+
+  room =
+    timed("20 combs' headroom", () => polyroots.headroom(combs, :fraction(1e-15), :unit_circle))
+  check(1.0 <= room < 286_800.0, "the combs' headroom is from 1 to its limit")
+
   var rng = random.new(1)
   taps = List.filled_by(1001, _ => rng.normal())
   roots = timed("random, 0.01", () => polyroots.solve(taps, 1e-9, :fraction(0.01)))

@@ -27,6 +27,13 @@ test "with no errors, the headroom is infinite if the polynomial is shown to be 
   expect headroom([1.0, -1.0], errors, :unit_circle) == 0.0
 }
 
+test "with no errors, only a yes at a tolerance of 0 counts" {
+  filter = combs(1, Complex { re: -0.5 }, 36)
+  expect polyroots.solve_complex(filter, 1e-9).inside_unit_circle() == :yes
+  expect polyroots.solve_complex(filter, 0.0).inside_unit_circle() == :undecided
+  expect headroom_complex(filter, :fraction(0.0), :unit_circle) == 0.0
+}
+
 test "a critically damped loop can stand errors of nearly a half" {
   expect is_just_under(headroom([1.0, 2.0, 1.0], :fraction(0.01), :left_half_plane), 50.0)
 }
