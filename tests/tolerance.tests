@@ -70,3 +70,28 @@ test "a tolerance is only missed if refining all the way would miss it too" (see
 test "a loose tolerance is met even if the first round of refining stops too soon" {
   expect polyroots.solve(List.filled(each(9..14), 1.0), 10.0).meets_tolerance
 }
+
+test "a loose tolerance is met even if centering a rough root on the axis would miss it" {
+  (coefficients, expected) = each(
+    ([1.0, 2.7, -2.0], [-3.305121, 0.605121]),
+    ([1.0, 2.2, -1.3], [-2.684298, 0.484298]),
+    ([1.0, 0.6, -0.1], [-0.73589, 0.13589]),
+  )
+
+  roots = polyroots.solve(coefficients, each(20.0, 10.0, 1e-9))
+  expect roots.meets_tolerance
+  for root in reals(expected) {
+    expect roots.clusters.any(cluster => (cluster.center - root).abs() <= cluster.radius + 1e-6)
+  }
+}
+
+test "a tolerance is met even if the guesses stall in worse places for having stopped once" {
+  coefficients = with_roots(reals([-1.0; 22]) + reals([0.5; 9]))
+  expect polyroots.solve_complex(coefficients, 0.2).meets_tolerance
+}
+
+test "a fourfold root is too wide for a tolerance of 1e-9" {
+  roots = polyroots.solve([1.0, -4.0, 6.0, -4.0, 1.0], 1e-9)
+  expect roots.clusters.size == 1 and roots.clusters[0].count == 4
+  expect not roots.meets_tolerance and widest(roots) < 1e-6
+}
