@@ -419,6 +419,17 @@ fn is_within(cluster: Cluster, tolerance: F64) -> Bool {
   cluster.radius.is_finite() and cluster.radius <= allowed
 }
 
+// A tolerance is only missed if the clusters from a tolerance of 0, which refines as far as the
+// package can, would miss it too.
+pub proof fn only_misses_what_it_cannot_meet(coefficients: [Complex], tolerance: F64, errors: Errors) {
+  require tolerance > 0.0
+
+  claim if solve_complex(coefficients, tolerance, errors) returns roots and not roots.meets_tolerance
+    and solve_complex(coefficients, 0.0, errors) returns finest {
+    any cluster in finest.clusters { not is_within(cluster, tolerance) }
+  }
+}
+
 // The claims above are written in these terms.
 
 spec fn says_yes(roots: Roots, region: Region) -> Bool {

@@ -57,12 +57,20 @@ test "a root whose distance from 0 overflows can still miss the tolerance" {
 test "a tolerance is only missed if refining all the way would miss it too" (seed: u32) {
   var rng = random.new(seed)
   crowded = Complex { re: F64(rng.between(1, 3)), im: F64(rng.between(-2, 2)) }
-  coefficients = with_roots(List.filled(rng.between(2, 6), crowded) + reals([-1.0]))
+  coefficients = with_roots(List.filled(rng.between(2, 20), crowded) + reals([-1.0]))
   best = widest(polyroots.solve_complex(coefficients, 0.0))
-  for tolerance in [1e-12, 1e-9, 1e-6, 1e-3, 0.1, 1.0, 10.0] {
-    // Guesses that stop and start again stall in other places, so their disks differ a little.
-    if tolerance >= 4.0 * best {
+  for tolerance in [1.0001 * best, 1e-12, 1e-9, 1e-6, 1e-3, 0.1, 1.0, 10.0] {
+    if tolerance > best {
       expect polyroots.solve_complex(coefficients, tolerance).meets_tolerance
+    }
+  }
+}
+
+test "every real quadratic on a grid meets every loose tolerance" {
+  tolerance = each(0.1, 1.0, 10.0, 13.0, 20.0, 100.0)
+  for b in -30..=30 {
+    for c in -30..=30 {
+      expect polyroots.solve([1.0, F64(b) / 10.0, F64(c) / 10.0], tolerance).meets_tolerance
     }
   }
 }
