@@ -17,12 +17,14 @@ None.
 11. A "yes" or a "no" about being real is never wrong. A cluster that has only zero roots always gets a "yes".
 12. A cluster that gets a "yes" about being real has its center exactly on the real axis.
 13. With real coefficients and no errors, a cluster of one root gets a "yes" or a "no" about being real if every other cluster's disks are more than ten times its radius from its center. Numbers near overflow or underflow are excused.
-14. Tidying a center changes no degree, count, stability answer, headroom or failure.
+14. Tidying a center changes no degree, headroom or failure. Nor does it change a count or a stability answer, unless it would miss the tolerance and the roots are refined further for that.
 15. If solving with errors gives a "yes" for a region, the headroom for those errors and that region is at least 1, unless they're all 0.
+16. A tolerance is only missed after refining as far as the package can. So the clusters from a tolerance of 0 would miss it too.
 
 ## Other rules
 - Two disks overlap if they share a point, even if they only touch. Two that miss each other don't, however narrowly.
 - The zero polynomial isn't stable, so a constant's headroom ends where its error reaches its size.
 - A headroom that's too large for an F64 is the largest finite one, and one that underflows is 0.
+- If a tidied circle misses the tolerance, and refining further finds a root too large for an F64, the rougher clusters are returned with the tolerance missed.
 - With errors, one of a repeated root's disks may be wider than the others.
 - A call with errors takes a few seconds at most at degree 1,000.

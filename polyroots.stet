@@ -127,8 +127,8 @@ pub fn solve(coefficients: [F64], tolerance: F64, errors: Errors = :fraction(0.0
 //
 // The roots are refined until each cluster's radius is at most `tolerance * center.abs()`, or can't
 // be made smaller. So a tolerance of 0 refines them as far as they'll go. With errors, they
-// always are, and the tolerance is only reported on. Centering a real root on the axis comes last,
-// and adds as much to its radius as the center moved.
+// always are, and the tolerance is only reported on. Centering a real root on the axis adds as much
+// to its radius as the center moved, and that radius has to meet the tolerance.
 pub fn solve_complex(
   coefficients: [Complex],
   tolerance: F64,
@@ -225,24 +225,59 @@ fn exact_roots(coefficients: [Complex], zero_count: Size, tolerance: F64) -> Roo
   claim if result is some(roots) { reports_tolerance(roots, tolerance) }
   claim if result is some(roots) { reports_real_roots(roots, are_real(coefficients)) }
 
+  claim if result is some(roots)
+      and not roots.meets_tolerance
+      and tolerance > 0.0
+      and refined_roots(coefficients, zero_count, 0.0) is some(finest) {
+    any cluster in finest.clusters { not is_within(cluster, tolerance) }
+  }
+
+  roots = try refined_roots(coefficients, zero_count, tolerance)
+  if roots.meets_tolerance or tolerance == 0.0 { return roots }
+
+  // Guesses that have stopped once stall in other places than those that never did, and at a
+  // repeated root either may be the better.
+  if refined_roots(coefficients, zero_count, 0.0) is some(finest)
+      and finest.clusters.all(cluster => is_within(cluster, tolerance)) {
+    return Roots { ..finest, meets_tolerance: true }
+  }
+
+  roots
+}
+
+// Refines one set of guesses until they meet the tolerance, or can't be improved.
+fn refined_roots(coefficients: [Complex], zero_count: Size, tolerance: F64) -> Roots? {
+  require not coefficients.is_empty()
+
+  claim if result is some(roots) {
+    roots.degree == coefficients.size - 1 + zero_count and roots.zero_count == zero_count
+  }
+
+  claim if result is some(roots) { reports_tolerance(roots, tolerance) }
+  claim if result is some(roots) { reports_real_roots(roots, are_real(coefficients)) }
+
   reduced = coefficients.map(number => Scaled(number))
   var guesses = starting_guesses(reduced)
 
   // A disk's radius is up to about twice the degree times its guess's last step, so this is nearly
   // always small enough. If it isn't, go as far as the arithmetic allows.
   refine(reduced, edit guesses, small_step: tolerance / (4.0 * F64(reduced.size)))
-  if roots_at(reduced, guesses, zero_count, tolerance) is some(roots) {
-    if roots.meets_tolerance or tolerance == 0.0 { return tidied(roots, coefficients, tolerance) }
+  var rough: Roots? = none
+  if roots_at(reduced, guesses, zero_count, tolerance) is some(found)
+      and (found.meets_tolerance or tolerance == 0.0) {
+    roots = tidied(found, coefficients, tolerance)
+    if roots.meets_tolerance or tolerance == 0.0 { return roots }
+    rough = roots
   }
 
+  // If it's only for tidying's sake that this goes on, it mustn't turn an answer into a failure.
   refine(reduced, edit guesses, small_step: 0.0)
-  tidied(try roots_at(reduced, guesses, zero_count, tolerance), coefficients, tolerance)
+  refined = roots_at(reduced, guesses, zero_count, tolerance) else return rough
+  tidied(refined, coefficients, tolerance)
 }
 
 // Marks the real roots, if the coefficients are real. Those have to be the given ones, since
 // scaling can round a tiny imaginary part to 0.
-//
-// This comes after the refining is over, so that it has no say in how far that goes.
 fn tidied(take roots: Roots, coefficients: [Complex], tolerance: F64) -> Roots {
   proved require reports_tolerance(roots, tolerance) and are_only_zeros_real(roots.clusters)
 
@@ -421,11 +456,16 @@ fn is_within(cluster: Cluster, tolerance: F64) -> Bool {
 
 // A tolerance is only missed if the clusters from a tolerance of 0, which refines as far as the
 // package can, would miss it too.
-pub proof fn only_misses_what_it_cannot_meet(coefficients: [Complex], tolerance: F64, errors: Errors) {
+pub proof fn only_misses_what_it_cannot_meet(
+  coefficients: [Complex],
+  tolerance: F64,
+  errors: Errors,
+) {
   require tolerance > 0.0
 
-  claim if solve_complex(coefficients, tolerance, errors) returns roots and not roots.meets_tolerance
-    and solve_complex(coefficients, 0.0, errors) returns finest {
+  claim if solve_complex(coefficients, tolerance, errors) returns roots
+      and not roots.meets_tolerance
+      and solve_complex(coefficients, 0.0, errors) returns finest {
     any cluster in finest.clusters { not is_within(cluster, tolerance) }
   }
 }

@@ -110,19 +110,30 @@ test "a quadratic's answers agree with its discriminant, even at the ends of the
   expect roots.clusters.all(cluster => cluster.on_real_axis != if is_pair { :yes } else { :no })
 }
 
-test "a tolerance that only the tidied circles miss is reported, and no disk is refined for it" {
+test "a tolerance that only the tidied circles would miss is refined further for" {
   // The first is at the limit of the arithmetic, and the second stops while it's still very rough.
-  (coefficients, tolerance) = each(
+  (coefficients, tolerance, can_be_met) = each(
     (
       [1.0, -4.046859711408615, 6.140578417573579, -4.140577700921334, 1.04685899475637].list(),
       1e-15,
+      false,
     ),
-    ([0.24241322997770143, 0.6722470143665272, -0.4245137831298152].list(), 13.0),
+    ([0.24241322997770143, 0.6722470143665272, -0.4245137831298152].list(), 13.0, true),
   )
 
   roots = polyroots.solve(coefficients, tolerance)
   disks = roots.clusters.flat_map(cluster => cluster.disks)
   expect disks.all(disk => disk.radius <= tolerance * disk.center.abs())
-  expect not roots.meets_tolerance
+  expect roots.meets_tolerance == can_be_met
   expect_tidy_and_decided(roots, tolerance)
+}
+
+test "refining further for a tidied circle doesn't turn an answer into a failure" {
+  // One root is 1% past the largest F64, and a rough guess at it fits.
+  coefficients = [F64(1).ldexp(-1030), F64(0.852).ldexp(-6), F64(-0.15958).ldexp(1018)]
+  expect polyroots.solve(coefficients, 0.0) fails :root_too_large
+
+  roots = polyroots.solve(coefficients, 13.0)
+  expect roots.clusters.size == 2 and not roots.meets_tolerance
+  expect roots.clusters.all(cluster => count_in_disk(reals(coefficients), bounds(cluster)) == 1)
 }
