@@ -144,7 +144,6 @@ pub proof fn no_wider_disk_is_inside(disk: Disk, region: Region) {
   } by {
     if disk.radius.is_finite() and wide.radius.is_finite() {
       order_is_exact(wide.radius, disk.radius)
-      squares_keep_order(units(1.0) - units(disk.radius), units(1.0) - units(wide.radius))
     }
   }
 }

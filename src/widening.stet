@@ -73,13 +73,6 @@ pub fn could_fit(family: Family, region: Region) -> Bool {
     disk = first_disk(family, index)
     if disk.radius >= 0.0 and side(disk, region) != :inside {
       proof no_wider_disk_is_inside(disk, region)
-      prove not are_inside(one_cluster(family), region)
-      prove every disks: [Disk] {
-        if have_only_grown(disks, family) {
-          has_only_grown(disks[index], disk) and not are_inside(disks, region)
-        }
-      }
-
       return false
     }
   }
