@@ -105,6 +105,13 @@ test "a root that fits isn't refused, though a rough guess at it may not fit" {
 
 test "a problem says what's wrong" {
   expect "{Problem.not_finite(2)}" == "the coefficient at index 2 isn't finite"
+  expect "{Problem.bad_tolerance}" == "the tolerance has to be a finite number that's 0 or more"
+  expect "{Problem.wrong_error_count}" == "there has to be one error for each coefficient"
+  expect "{Problem.bad_fraction}" == "the fraction has to be a finite number that's 0 or more"
+  expect "{Problem.zero_polynomial}" == "the polynomial is 0, so every number is a root"
+  expect "{Problem.uncertain_degree}"
+    == "the first coefficient could be 0, so the degree is uncertain"
+  expect "{Problem.root_too_large}" == "a root is too large for an F64"
 }
 
 fn verdicts(coefficients: [F64]) -> (Verdict, Verdict) {

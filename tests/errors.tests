@@ -52,6 +52,16 @@ test "an error reaches in every direction, and includes its end" {
   expect solve([1.0, -0.5], :absolute([0.0, 0.5])).inside_unit_circle() == :undecided
 }
 
+test "with errors, the tolerance is only reported on" {
+  (line, errors) = ([1.0, -0.5], Errors.absolute([0.0, 0.25]))
+  [cluster] = solve(line, errors).clusters else panic("there's one root")
+  expect cluster.center == Complex { re: 0.5 } and 0.25 <= cluster.radius <= 0.3
+
+  (tolerance, is_met) = each((0.0, false), (0.4, false), (1.0, true))
+  roots = polyroots.solve(line, tolerance, errors)
+  expect roots.clusters == [cluster] and roots.meets_tolerance == is_met
+}
+
 test "a critically damped loop keeps its yes" {
   continuous = solve([1.0, 2.0, 1.0], :fraction(0.01))
   expect counts(continuous) == [2] and continuous.in_left_half_plane() == :yes
@@ -93,10 +103,30 @@ test "a zero at the end is a zero root only if its error is 0 too" {
   expect mixed.zero_count == 1 and counts(mixed) == [1, 3] and verdicts(mixed) == (:yes, :no)
 }
 
+test "an error in just the first coefficient leaves zero roots exact" {
+  (square, errors) = ([1.0, 0.0, 0.0], Errors.absolute([0.5, 0.0, 0.0]))
+  roots = polyroots.solve(square, each(0.0, 1e-9), errors)
+  expect roots.zero_count == 2 and counts(roots) == [2] and roots.meets_tolerance
+  expect roots.clusters[0].radius == 0.0 and roots.clusters[0].on_real_axis == :yes
+  expect verdicts(roots) == (:yes, :no)
+  expect 1.9 < polyroots.headroom(square, errors, :unit_circle) < 2.0
+  expect polyroots.headroom(square, errors, :left_half_plane) == 0.0
+}
+
 test "complex coefficients can have errors" {
   coefficients = [Complex { re: 1.0 }, Complex { re: 1.0, im: 2.0 }]
   roots = polyroots.solve_complex(coefficients, 1e-9, :absolute([0.0, 0.25]))
   expect verdicts(roots) == (:no, :yes)
+}
+
+test "a root on the imaginary axis is undecided for the half-plane, and has no headroom there" {
+  (line, errors) = ([Complex { re: 1.0 }, Complex { re: 0.0, im: -0.5 }], Errors.fraction(0.1))
+  roots = polyroots.solve_complex(line, 1e-9, errors)
+  [cluster] = roots.clusters else panic("there's one root")
+  expect holds(cluster, 0.0, 0.5) and cluster.on_real_axis == :no
+  expect verdicts(roots) == (:yes, :undecided)
+  expect 3.0 < polyroots.headroom_complex(line, errors, :unit_circle) < 10.0 / 3.0
+  expect polyroots.headroom_complex(line, errors, :left_half_plane) == 0.0
 }
 
 test "a zero at the front is dropped only if its error is 0 too" {

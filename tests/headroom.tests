@@ -27,6 +27,12 @@ test "with no errors, the headroom is infinite if the polynomial is shown to be 
   expect headroom([1.0, -1.0], errors, :unit_circle) == 0.0
 }
 
+test "with no errors, a constant's headroom is infinite, and a root that's too large gives none" {
+  region = each(Region.all)
+  expect headroom([0.0, 7.0], :fraction(0.0), region) == F64.infinity()
+  expect headroom([1e-300, 1e300], :fraction(0.0), region) == 0.0
+}
+
 test "with no errors, only a yes at a tolerance of 0 counts" {
   filter = combs(1, Complex { re: -0.5 }, 36)
   expect polyroots.solve_complex(filter, 1e-9).inside_unit_circle() == :yes
@@ -70,6 +76,22 @@ test "the same for a constant that's only just larger than its error" {
   (constant, errors) = ([Complex { re: 1e17, im: 8.13 }], Errors.absolute([1e17]))
   expect polyroots.solve_complex(constant, 1e-9, errors).inside_unit_circle() == :yes
   expect headroom_complex(constant, errors, each(Region.all)) == 1.0
+}
+
+test "a zero root keeps the headroom that a yes for the circle gives" {
+  filter = reals([0.0]) + combs(6, Complex { re: 0.5 }, 20) + reals([0.0])
+  roots = polyroots.solve_complex(filter, 1e-9, :fraction(1e-12))
+  expect roots.degree == 121 and roots.zero_count == 1 and roots.inside_unit_circle() == :yes
+  expect 1.0 <= headroom_complex(filter, :fraction(1e-12), :unit_circle) < 286.8
+}
+
+test "a zero root takes away a yes for the half-plane, and its headroom" {
+  (loop_gains, errors) = (combs(1, Complex { re: -0.5 }, 40), Errors.fraction(1e-20))
+  expect polyroots.solve_complex(loop_gains, 1e-9, errors).in_left_half_plane() == :yes
+
+  with_zero = loop_gains + reals([0.0])
+  expect polyroots.solve_complex(with_zero, 1e-9, errors).in_left_half_plane() == :no
+  expect headroom_complex(with_zero, errors, :left_half_plane) == 0.0
 }
 
 test "combs in a row get no headroom that they don't have" {

@@ -98,6 +98,22 @@ test "a tolerance is met even if the guesses stall in worse places for having st
   expect polyroots.solve_complex(coefficients, 0.2).meets_tolerance
 }
 
+test "starting over keeps the degree and the zero roots" {
+  terms = with_roots(reals([-1.0; 22]) + reals([0.5; 9]))
+  roots = polyroots.solve_complex(reals([0.0]) + terms + reals([0.0, 0.0]), 0.2)
+  expect roots.degree == 33 and roots.zero_count == 2 and roots.meets_tolerance
+  expect roots.clusters.map(cluster => cluster.count) == [22, 2, 9]
+  expect roots.clusters.map(cluster => cluster.on_real_axis == :yes) == [false, true, false]
+}
+
+test "a tolerance of 0 is missed by simple roots, and -0.0 is the same tolerance" {
+  roots = polyroots.solve([1.0, -3.0, 2.0], 0.0)
+  expect roots.clusters.map(cluster => cluster.center) == reals([1.0, 2.0])
+  expect roots.clusters.all(cluster => cluster.on_real_axis == :yes) and not roots.meets_tolerance
+  expect polyroots.solve([1.0, -3.0, 2.0], -0.0) == roots
+  expect polyroots.solve([-4.0, 12.0, -8.0], 0.0) == roots
+}
+
 test "a fourfold root is too wide for a tolerance of 1e-9" {
   roots = polyroots.solve([1.0, -4.0, 6.0, -4.0, 1.0], 1e-9)
   expect roots.clusters.size == 1 and roots.clusters[0].count == 4
