@@ -1,6 +1,5 @@
+import ./tests/checks { counts }
 import ./tests/samples { disk_at, reals, with_roots }
-
-fn Roots.counts(self) -> List<Int> { @clusters.map(cluster => Int(cluster.count)) }
 
 fn Roots.centers(self) -> List<Complex> { @clusters.map(cluster => cluster.center) }
 
@@ -11,7 +10,7 @@ fn are_near(found: [Complex], expected: [Complex], distance: F64) -> Bool {
 
 test "simple roots come back from left to right, each in a cluster of its own" {
   roots = solve([2.0, -4.0, -10.0, 12.0], tolerance: 1e-14)
-  expect roots.degree == 3 and roots.counts() == [1, 1, 1] and roots.meets_tolerance
+  expect roots.degree == 3 and counts(roots) == [1, 1, 1] and roots.meets_tolerance
   expect are_near(roots.centers(), reals([-2.0, 1.0, 3.0]), 1e-15)
 }
 
@@ -23,38 +22,38 @@ test "complex coefficients" {
 
 test "a multiple root is one cluster" {
   roots = solve_complex(with_roots(reals([-1.0, -1.0, -1.0, 2.0, 5.0, 5.0])), tolerance: 1e-8)
-  expect roots.counts() == [3, 1, 2] and roots.meets_tolerance
+  expect counts(roots) == [3, 1, 2] and roots.meets_tolerance
   expect are_near(roots.centers(), reals([-1.0, 2.0, 5.0]), 1e-8)
 }
 
 test "close roots are separated if the tolerance calls for it" {
   coefficients = with_roots(reals([1.0, 1.0 + F64(1).ldexp(-40)]))
-  expect solve_complex(coefficients, tolerance: 1e-6).counts() == [2]
-  expect solve_complex(coefficients, tolerance: 1e-14).counts() == [1, 1]
+  expect counts(solve_complex(coefficients, tolerance: 1e-6)) == [2]
+  expect counts(solve_complex(coefficients, tolerance: 1e-14)) == [1, 1]
 }
 
 test "a tolerance that can't be met is reported, and the clusters are as good as ever" {
   coefficients = with_roots(reals([1.0; 8]))
   roots = solve_complex(coefficients, tolerance: each(0.0, 1e-12))
-  expect not roots.meets_tolerance and roots.counts() == [8] and roots.clusters[0].radius < 2e-3
+  expect not roots.meets_tolerance and counts(roots) == [8] and roots.clusters[0].radius < 2e-3
 }
 
 test "zero roots are exact" {
   roots = solve([1.0, -3.0, 0.0, -0.0, 0.0], tolerance: 1e-9)
-  expect roots.degree == 4 and roots.zero_count == 3 and roots.counts() == [3, 1]
+  expect roots.degree == 4 and roots.zero_count == 3 and counts(roots) == [3, 1]
   expect roots.clusters[0].center.is_zero() and roots.clusters[0].radius == 0.0
 
   only_zeros = solve([5.0, 0.0, 0.0], tolerance: 0.0)
-  expect only_zeros.counts() == [2] and only_zeros.meets_tolerance
+  expect counts(only_zeros) == [2] and only_zeros.meets_tolerance
 }
 
 test "a tiny root isn't a zero root" {
   tiny = solve([1.0, -1e-300, 0.0], tolerance: 1e-12)
-  expect tiny.zero_count == 1 and tiny.counts() == [1, 1]
+  expect tiny.zero_count == 1 and counts(tiny) == [1, 1]
 
   // No F64 is as small as 1e-600, so that root's disk covers the zero root.
   tinier = solve([1e300, -1e-300, 0.0], tolerance: 1e-12)
-  expect tinier.zero_count == 1 and tinier.counts() == [2] and not tinier.meets_tolerance
+  expect tinier.zero_count == 1 and counts(tinier) == [2] and not tinier.meets_tolerance
   expect 0.0 < tinier.clusters[0].radius < 1e-320
 }
 
@@ -99,7 +98,7 @@ test "a root that fits isn't refused, though a rough guess at it may not fit" {
   root = F64(each(1.9375, -1.9375)).ldexp(1023)
   coefficients = [F64(1).ldexp(-1026), -root.ldexp(-1025), root.ldexp(-1026) * root]
   roots = solve(coefficients, tolerance: each(1e-9, 1.0, 10.0, 100.0))
-  expect roots.meets_tolerance and roots.counts() == [2]
+  expect roots.meets_tolerance and counts(roots) == [2]
   expect (roots.clusters[0].center - root).abs() <= roots.clusters[0].radius
 }
 

@@ -1,21 +1,15 @@
 // Examples of solving with errors in the coefficients.
 
-import polyroots { Cluster, Complex, Errors, Problem, Roots, Verdict }
-import ./exact { contains }
-import ./samples { disk_at, reals, with_roots }
+import polyroots { Complex, Errors, Problem, Roots, Verdict }
+import ./checks { counts, holds }
+import ./samples { reals, with_roots }
 
 fn solve(coefficients: [F64], errors: Errors) -> Roots {
   polyroots.solve(coefficients, tolerance: 1e-9, errors: errors)
 }
 
-fn counts(roots: Roots) -> List<Int> { roots.clusters.map(cluster => Int(cluster.count)) }
-
 fn verdicts(roots: Roots) -> (Verdict, Verdict) {
   (roots.inside_unit_circle(), roots.in_left_half_plane())
-}
-
-fn holds(cluster: Cluster, re: F64, im: F64 = 0.0) -> Bool {
-  cluster.disks.any(disk => contains(disk, disk_at(re, im, 0.0)))
 }
 
 test "an integrator that's typed in decimals is undecided once its rounding counts" {
@@ -47,7 +41,8 @@ fn summary(roots: Roots) -> Text {
 test "an error reaches in every direction, and includes its end" {
   roots = solve([1.0, -0.5], :absolute([0.0, 0.25]))
   [cluster] = roots.clusters else panic("there's one root")
-  expect holds(cluster, 0.25) and holds(cluster, 0.75) and holds(cluster, 0.5, 0.25)
+  expect holds(cluster, Complex { re: 0.25 }) and holds(cluster, Complex { re: 0.75 })
+  expect holds(cluster, Complex { re: 0.5, im: 0.25 })
   expect verdicts(roots) == (:yes, :no) and not roots.meets_tolerance
   expect solve([1.0, -0.5], :absolute([0.0, 0.5])).inside_unit_circle() == :undecided
 }
@@ -123,7 +118,7 @@ test "a root on the imaginary axis is undecided for the half-plane, and has no h
   (line, errors) = ([Complex { re: 1.0 }, Complex { re: 0.0, im: -0.5 }], Errors.fraction(0.1))
   roots = polyroots.solve_complex(line, 1e-9, errors)
   [cluster] = roots.clusters else panic("there's one root")
-  expect holds(cluster, 0.0, 0.5) and cluster.on_real_axis == :no
+  expect holds(cluster, Complex { re: 0.0, im: 0.5 }) and cluster.on_real_axis == :no
   expect verdicts(roots) == (:yes, :undecided)
   expect 3.0 < polyroots.headroom_complex(line, errors, :unit_circle) < 10.0 / 3.0
   expect polyroots.headroom_complex(line, errors, :left_half_plane) == 0.0

@@ -1,36 +1,11 @@
 // Checks that what's said with errors is true of the family's members.
 
 import math { tau }
-import polyroots { Complex, Disk, Errors, Region, Roots, headroom_complex, solve_complex }
+import polyroots { Complex, Errors, Region, headroom_complex, solve_complex }
 import random { Rng }
+import ./checks { bounds, expect_true_of, is_in }
 import ./counting { count_in_disk, count_in_left_half_plane }
-import ./exact { contains, share_a_point }
 import ./samples { combs, disk_at, reals, with_roots }
-
-fn is_in(root: Complex, region: Region) -> Bool {
-  match region {
-    :unit_circle => root.re * root.re + root.im * root.im < 1.0
-    :left_half_plane => root.re < 0.0
-  }
-}
-
-fn expect_true_of(roots: Roots, known: [Complex]) {
-  expect roots.degree == known.size
-  for cluster in roots.clusters {
-    bounds = Disk { center: cluster.center, radius: cluster.radius }
-    points = known.map(root => Disk { center: root, radius: 0.0 })
-    held = points.filter(point => cluster.disks.any(disk => share_a_point(disk, point)))
-    expect held.size == cluster.count and held.all(point => contains(bounds, point))
-    expect held.all(
-      point => cluster.on_real_axis != if point.center.im == 0.0 { :no } else { :yes }
-    )
-  }
-
-  expect roots.inside_unit_circle()
-    != if known.all(z => is_in(z, :unit_circle)) { :no } else { :yes }
-  expect roots.in_left_half_plane()
-    != if known.all(z => is_in(z, :left_half_plane)) { :no } else { :yes }
-}
 
 // On a grid, roots often repeat, or lie at 0 or on a boundary. They multiply out with no rounding.
 fn grid_roots(edit rng: Rng, count: Int, steps: Int) -> List<Complex> {
@@ -241,7 +216,7 @@ test "a quadratic's disks hold its members' roots even at the ends of the range"
   for cluster in roots.clusters {
     if cluster.radius == F64.infinity() { continue }
 
-    held = count_in_disk(member, Disk { center: cluster.center, radius: cluster.radius })
+    held = count_in_disk(member, bounds(cluster))
     expect held == cluster.count
   }
 }

@@ -3,6 +3,7 @@
 import math { pi, tau }
 import polyroots { Complex, Disk, Verdict }
 import random
+import ./checks { bounds }
 import ./enclosures { Enclosure, enclose_roots }
 import ./exact { Exact, product }
 import ./samples { random_complex, reals }
@@ -33,8 +34,7 @@ fn checked_verdict(coefficients: [Complex], known: [Enclosure]) -> Verdict {
     expect roots.meets_tolerance or tolerance < 1e-2
     for cluster in roots.clusters {
       held = known.filter(root => cluster.disks.any(disk => root.is_inside(disk)))
-      bounds = Disk { center: cluster.center, radius: cluster.radius }
-      expect held.size == cluster.count and held.all(root => root.is_inside(bounds))
+      expect held.size == cluster.count and held.all(root => root.is_inside(bounds(cluster)))
     }
 
     verdict = roots.inside_unit_circle()

@@ -2,6 +2,7 @@
 
 import math { pi }
 import polyroots { Complex }
+import ./checks { counts }
 import ./samples { reals, with_roots }
 
 test "Wilkinson's polynomial has 20 separate roots, which rounding its coefficients has moved" {
@@ -76,7 +77,7 @@ test "a root that's repeated many times doesn't keep a guess that another root n
 
   coefficients = with_roots(List.filled(many, crowded) + List.filled(few, other))
   roots = polyroots.solve_complex(coefficients, tolerance: 0.0)
-  expect roots.clusters.map(cluster => cluster.count).sorted() == [few, many]
+  expect counts(roots).sorted() == [few, many]
 }
 
 test "a root that's repeated many times doesn't swallow simple roots that are far from it" {
@@ -97,5 +98,5 @@ test "roots that the first rescue leaves merged are separated by a later one" {
   at = [Complex { re: -2.0 }, Complex { re: -2.0, im: 1.0 }, Complex { re: -2.0, im: 2.0 }]
   coefficients = with_roots(List.filled(4, at[0]) + List.filled(22, at[1]) + [at[2]])
   roots = polyroots.solve_complex(coefficients, tolerance: 0.0)
-  expect roots.clusters.map(cluster => cluster.count).sorted() == [1, 4, 22]
+  expect counts(roots).sorted() == [1, 4, 22]
 }

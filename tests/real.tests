@@ -1,11 +1,10 @@
 // Examples of asking which roots are real.
 
 import polyroots { Complex, Errors, Roots, Verdict, solve, solve_complex }
+import ./checks { counts }
 import ./samples { reals, with_roots }
 
 fn answers(roots: Roots) -> List<Verdict> { roots.clusters.map(cluster => cluster.on_real_axis) }
-
-fn counts(roots: Roots) -> List<Int> { roots.clusters.map(cluster => Int(cluster.count)) }
 
 // Expects just one cluster near a place, and this answer from it.
 fn expect_at(roots: Roots, re: F64, im: F64, answer: Verdict) {

@@ -2,13 +2,12 @@
 
 import polyroots { Cluster, Complex, Disk, Roots }
 import random { Rng }
+import ./checks { bounds, expect_exact_zeros, expect_true_of }
 import ./counting { count_in_disk }
 import ./exact { Exact, contains, share_a_point, value_at }
 import ./samples { reals, with_roots }
 
 fn random_tolerance(edit rng: Rng) -> F64 { [0.0, 1e-14, 1e-9, 1e-2, 1.0, 10.0][rng.below(6)] }
-
-fn bounds(cluster: Cluster) -> Disk { Disk { center: cluster.center, radius: cluster.radius } }
 
 // Whether every other cluster's disks are more than ten times its radius from its center.
 fn is_far_from_others(roots: Roots, index: Int) -> Bool {
@@ -54,16 +53,9 @@ test "no answer is wrong about known real roots and pairs, and a lone root gets 
   roots = polyroots.solve_complex(with_roots(known), tolerance)
 
   expect with_roots(known).all(number => number.im == 0.0)
+  expect_true_of(roots, known)
+  expect_exact_zeros(roots, known)
   expect_tidy_and_decided(roots, tolerance)
-  for cluster in roots.clusters {
-    held = known.filter(center => {
-      cluster.disks.any(disk => contains(disk, Disk { center, radius: 0.0 }))
-    })
-
-    expect held.size == cluster.count
-    expect held.all(root => cluster.on_real_axis != if root.im == 0.0 { :no } else { :yes })
-    expect cluster.on_real_axis == :yes or not held.all(root => root.is_zero())
-  }
 }
 
 // Whether the polynomial is 0 at one end of a cluster's stretch of the axis, or changes sign on it.

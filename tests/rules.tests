@@ -1,28 +1,12 @@
 // Checks the package's answers against exact arithmetic.
 
-import polyroots { Cluster, Complex, Disk, Roots, Verdict }
+import polyroots { Complex }
 import random { Rng }
+import ./checks { agrees, are_clusters_apart, bounds, expect_exact_zeros, expect_true_of }
 import ./counting { count_in_disk, count_in_left_half_plane }
-import ./exact { contains, share_a_point }
 import ./samples { disk_at, random_complex, reals, with_roots }
 
 fn random_tolerance(edit rng: Rng) -> F64 { [0.0, 1e-14, 1e-8, 1e-2, 10.0][rng.below(5)] }
-
-fn is_in(root: Complex, disk: Disk) -> Bool { contains(disk, Disk { center: root, radius: 0.0 }) }
-
-fn bounds(cluster: Cluster) -> Disk { Disk { center: cluster.center, radius: cluster.radius } }
-
-fn agrees(verdict: Verdict, is_true: Bool) -> Bool {
-  verdict != if is_true { :no } else { :yes }
-}
-
-fn are_clusters_apart(roots: Roots) -> Bool {
-  every i, cluster in roots.clusters {
-    every other in roots.clusters[..i] {
-      cluster.disks.all(a => other.disks.all(b => not share_a_point(a, b)))
-    }
-  }
-}
 
 // On a grid of quarters, roots often repeat, or lie at 0 or on a boundary. Eight of them multiply
 // out with no rounding, at any of these scales.
@@ -42,17 +26,8 @@ test "each cluster holds as many known roots as it says, and no verdict is wrong
   known = random_roots(edit rng)
   roots = polyroots.solve_complex(with_roots(known), random_tolerance(edit rng))
 
-  expect roots.clusters.sum(cluster => cluster.count) == known.size
-  expect roots.zero_count == known.count(root => root.is_zero())
-  expect are_clusters_apart(roots)
-  for cluster in roots.clusters {
-    held = known.filter(root => cluster.disks.any(disk => is_in(root, disk)))
-    expect held.size == cluster.count and held.all(root => is_in(root, bounds(cluster)))
-    expect held.all(root => agrees(cluster.on_real_axis, root.im == 0.0))
-  }
-
-  expect agrees(roots.inside_unit_circle(), known.all(z => z.re * z.re + z.im * z.im < 1.0))
-  expect agrees(roots.in_left_half_plane(), known.all(z => z.re < 0.0))
+  expect_true_of(roots, known)
+  expect_exact_zeros(roots, known)
 }
 
 test "known roots are all separated, and decided unless one is on the boundary" (seed: u32) {

@@ -2,6 +2,7 @@
 
 import polyroots { Cluster, Complex, Roots }
 import random
+import ./checks { counts }
 import ./samples { random_complex, reals, with_roots }
 
 fn width(cluster: Cluster) -> F64 { cluster.radius / cluster.center.abs() }
@@ -102,7 +103,7 @@ test "starting over keeps the degree and the zero roots" {
   terms = with_roots(reals([-1.0; 22]) + reals([0.5; 9]))
   roots = polyroots.solve_complex(reals([0.0]) + terms + reals([0.0, 0.0]), 0.2)
   expect roots.degree == 33 and roots.zero_count == 2 and roots.meets_tolerance
-  expect roots.clusters.map(cluster => cluster.count) == [22, 2, 9]
+  expect counts(roots) == [22, 2, 9]
   expect roots.clusters.map(cluster => cluster.on_real_axis == :yes) == [false, true, false]
 }
 
