@@ -5,24 +5,11 @@ import polyroots { Complex, Errors, Region, headroom_complex, solve_complex }
 import random { Rng }
 import ./checks { bounds, expect_true_of, is_in }
 import ./counting { count_in_disk, count_in_left_half_plane }
-import ./samples { combs, disk_at, reals, with_roots }
-
-// On a grid, roots often repeat, or lie at 0 or on a boundary. They multiply out with no rounding.
-fn grid_roots(edit rng: Rng, count: Int, steps: Int) -> List<Complex> {
-  var roots = List<Complex>()
-  for _ in 0..count {
-    fresh = Complex { re: F64(rng.between(-steps, 1)), im: F64(rng.between(1 - steps, steps - 1)) }
-    roots.push(
-      if rng.chance(0.4) and roots.last() is some(last) { last } else { fresh / F64(steps) }
-    )
-  }
-
-  roots
-}
+import ./samples { combs, disk_at, grid_roots, reals, with_roots }
 
 test "a member with known roots, at the very end of each error, is never left out" (seed: u32) {
   var rng = random.new(seed)
-  known = grid_roots(edit rng, rng.between(1, 8), 4)
+  known = grid_roots(edit rng, rng.between(1, 8), reach: 4, step: 0.25)
 
   // Each of these moves a coefficient by exactly 5 units, with no rounding.
   moves = [(0.0, 0.0), (5.0, 0.0), (-5.0, 0.0), (3.0, 4.0), (-4.0, 3.0), (0.0, -5.0)]
@@ -49,7 +36,7 @@ test "a member with known roots, at the very end of each error, is never left ou
 test "the same for a fraction, at any scale" (seed: u32) {
   var rng = random.new(seed)
   scale = F64(1).ldexp([0, 0, -120, 120][rng.below(4)])
-  known = grid_roots(edit rng, rng.between(1, 8), 4).map(root => root * scale)
+  known = grid_roots(edit rng, rng.between(1, 8), reach: 4, step: scale / 4.0)
 
   // Each coefficient of the member is the given one times 1 + share or 1 - share, and then all of
   // them are divided by 1 - share^2, which moves no root.
@@ -103,7 +90,7 @@ fn scanned_limit(known: [Complex], errors: [F64], region: Region) -> (F64, Compl
 }
 
 fn stable_roots(edit rng: Rng, count: Int, region: Region) -> List<Complex> {
-  grid_roots(edit rng, count, 8).map(root => {
+  grid_roots(edit rng, count, reach: 8, step: 0.125).map(root => {
     if region == :left_half_plane { return Complex { ..root, re: min(root.re, -0.125) } }
     if root.abs() <= 0.875 { root } else { Complex { re: -0.875 } }
   })

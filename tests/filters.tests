@@ -6,7 +6,7 @@ import random
 import ./checks { bounds }
 import ./enclosures { Enclosure, enclose_roots }
 import ./exact { Exact, product }
-import ./samples { random_complex, reals }
+import ./samples { combs, random_complex, reals }
 
 // A filter takes about half a second to check, so each test draws only this many for each case.
 const seeds = 4
@@ -53,23 +53,18 @@ fn checked_cascade(factors: [List<Complex>]) -> Verdict {
   checked_verdict(exact.map(number => number.rounded()), factors.flat_map(enclose_roots))
 }
 
-// z^delay - gain
-fn comb(delay: Size, gain: Complex) -> List<Complex> {
-  reals([1.0] + List.filled(delay - 1, 0.0)) + [-gain]
-}
-
 test "a comb filter is stable just if its gain is under 1" {
   set_time_limit(120s)
   var rng = random.new(each(0..seeds))
   (excess, expected) = each((-1e-10, Verdict.yes), (0.0, :undecided), (1e-10, :no))
   direction =
     [Complex { re: 1.0 }, Complex { re: -1.0 }, Complex { re: 0.0, im: 1.0 }][rng.below(3)]
-  expect checked_cascade([comb(rng.between(100, 200), direction * (1.0 + excess))]) == expected
+  expect checked_cascade([combs(rng.between(100, 200), direction * (1.0 + excess), 1)]) == expected
 }
 
 test "a gain that's one rounding from 1 gets no wrong verdict" {
   set_time_limit(120s)
-  _ = checked_cascade([comb(500, Complex { re: F64(1).nextafter(each(0.0, 2.0)) })])
+  _ = checked_cascade([combs(500, Complex { re: F64(1).nextafter(each(0.0, 2.0)) }, 1)])
 }
 
 test "two combs put pairs of roots beside the circle, or on each side of it" {
@@ -78,7 +73,8 @@ test "two combs put pairs of roots beside the circle, or on each side of it" {
   (delay, gap) = (rng.between(50, 150), F64(1).ldexp(-rng.between(10, 26)))
   is_stable = each(true, false)
   gains = reals([1.0 - gap, if is_stable { 1.0 - 2.0 * gap } else { 1.0 + gap }])
-  expect checked_cascade(gains.map(gain => comb(delay, gain))) == if is_stable { :yes } else { :no }
+  factors = gains.map(gain => combs(delay, gain, 1))
+  expect checked_cascade(factors) == if is_stable { :yes } else { :no }
 }
 
 test "moving averages in a row have multiple roots on the circle" {

@@ -5,9 +5,7 @@ import random { Rng }
 import ./checks { bounds, expect_exact_zeros, expect_true_of }
 import ./counting { count_in_disk }
 import ./exact { Exact, contains, share_a_point, value_at }
-import ./samples { reals, with_roots }
-
-fn random_tolerance(edit rng: Rng) -> F64 { [0.0, 1e-14, 1e-9, 1e-2, 1.0, 10.0][rng.below(6)] }
+import ./samples { random_tolerance, reals, with_roots }
 
 // Whether every other cluster's disks are more than ten times its radius from its center.
 fn is_far_from_others(roots: Roots, index: Int) -> Bool {

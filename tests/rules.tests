@@ -4,26 +4,17 @@ import polyroots { Complex }
 import random { Rng }
 import ./checks { agrees, are_clusters_apart, bounds, expect_exact_zeros, expect_true_of }
 import ./counting { count_in_disk, count_in_left_half_plane }
-import ./samples { disk_at, random_complex, reals, with_roots }
+import ./samples { disk_at, grid_roots, random_complex, random_tolerance, reals, with_roots }
 
-fn random_tolerance(edit rng: Rng) -> F64 { [0.0, 1e-14, 1e-8, 1e-2, 10.0][rng.below(5)] }
-
-// On a grid of quarters, roots often repeat, or lie at 0 or on a boundary. Eight of them multiply
-// out with no rounding, at any of these scales.
-fn random_roots(edit rng: Rng) -> List<Complex> {
+// Eight roots on a grid of quarters multiply out with no rounding, at any of these scales.
+fn scaled_grid_roots(edit rng: Rng) -> List<Complex> {
   scale = F64(1).ldexp([0, 0, 0, -120, 120][rng.below(5)])
-  var roots = List<Complex>()
-  for _ in 0..rng.between(1, 8) {
-    fresh = Complex { re: F64(rng.between(-5, 1)), im: F64(rng.between(-4, 4)) } * (scale / 4.0)
-    roots.push(if rng.chance(0.4) and roots.last() is some(last) { last } else { fresh })
-  }
-
-  roots
+  grid_roots(edit rng, rng.between(1, 8), reach: 5, step: scale / 4.0)
 }
 
 test "each cluster holds as many known roots as it says, and no verdict is wrong" (seed: u32) {
   var rng = random.new(seed)
-  known = random_roots(edit rng)
+  known = scaled_grid_roots(edit rng)
   roots = polyroots.solve_complex(with_roots(known), random_tolerance(edit rng))
 
   expect_true_of(roots, known)
@@ -32,7 +23,7 @@ test "each cluster holds as many known roots as it says, and no verdict is wrong
 
 test "known roots are all separated, and decided unless one is on the boundary" (seed: u32) {
   var rng = random.new(seed)
-  known = random_roots(edit rng)
+  known = scaled_grid_roots(edit rng)
   roots = polyroots.solve_complex(with_roots(known), tolerance: 1e-2)
 
   expect roots.meets_tolerance

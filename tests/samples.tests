@@ -26,6 +26,22 @@ pub fn random_complex(edit rng: Rng, spread: Int) -> Complex {
   Complex { re, im }
 }
 
+pub fn random_tolerance(edit rng: Rng) -> F64 {
+  [0.0, 1e-14, 1e-9, 1e-8, 1e-2, 1.0, 10.0][rng.below(7)]
+}
+
+// On a grid, roots often repeat, or lie at 0 or on a boundary. These go up to `reach` steps to the
+// left. With a step that's a power of two, a few of them multiply out with no rounding.
+pub fn grid_roots(edit rng: Rng, count: Int, reach: Int, step: F64) -> List<Complex> {
+  var roots = List<Complex>()
+  for _ in 0..count {
+    fresh = Complex { re: F64(rng.between(-reach, 1)), im: F64(rng.between(1 - reach, reach - 1)) }
+    roots.push(if rng.chance(0.4) and roots.last() is some(last) { last } else { fresh * step })
+  }
+
+  roots
+}
+
 pub fn disk_at(re: F64, im: F64, radius: F64) -> Disk {
   Disk { center: Complex { re, im }, radius }
 }
