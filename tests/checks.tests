@@ -55,3 +55,26 @@ pub fn expect_exact_zeros(roots: Roots, known: [Complex]) {
       or known.any(root => not root.is_zero() and holds(cluster, root))
   }
 }
+
+// Whether every other cluster's disks are more than ten times its radius from its center.
+fn is_far_from_others(roots: Roots, index: Int) -> Bool {
+  moat = Disk { center: roots.clusters[index].center, radius: 10.0 * roots.clusters[index].radius }
+  every at, other in roots.clusters {
+    at == index or not other.disks.any(disk => share_a_point(moat, disk))
+  }
+}
+
+// Expects what's promised of real coefficients with no errors.
+pub fn expect_tidy_and_decided(roots: Roots, tolerance: F64) {
+  for index, cluster in roots.clusters {
+    expect cluster.disks.all(disk => contains(bounds(cluster), disk))
+    match cluster.on_real_axis {
+      :yes => expect cluster.center.im.bits() == 0
+      :no => {}
+      :undecided => expect cluster.count > 1 or not is_far_from_others(roots, index)
+    }
+  }
+
+  expect roots.meets_tolerance
+    == roots.clusters.all(cluster => cluster.radius <= tolerance * cluster.center.abs())
+}

@@ -1,5 +1,6 @@
 // Polynomials and numbers that several tests use.
 
+import math { tau }
 import random { Rng }
 import ../src/complex { Complex }
 import ../src/disk { Disk }
@@ -55,4 +56,8 @@ pub fn combs(delay: Int, gain: Complex, count: Int) -> List<Complex> {
   var coefficients = List.filled(delay * count + 1, Complex { re: 0.0 })
   for k, number in with_roots(List.filled(count, gain)) { coefficients[k * delay] = number }
   coefficients
+}
+
+pub fn on_circle(turns: F64) -> Complex {
+  Complex { re: (tau * turns).cos(), im: (tau * turns).sin() }
 }

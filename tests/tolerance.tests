@@ -1,8 +1,10 @@
-// Checks `meets_tolerance` as a caller would, from the clusters that come with it.
+// Checks `meets_tolerance` as a caller would, from the clusters that come with it, and that the
+// roots are refined further before it's missed. It has both examples and drawn inputs.
 
 import polyroots { Cluster, Complex, Roots }
 import random
-import ./checks { counts }
+import ./checks { bounds, counts, expect_tidy_and_decided }
+import ./counting { count_in_disk }
 import ./samples { random_complex, reals, with_roots }
 
 fn width(cluster: Cluster) -> F64 { cluster.radius / cluster.center.abs() }
@@ -92,6 +94,34 @@ test "a loose tolerance is met even if centering a rough root on the axis would 
   for root in reals(expected) {
     expect roots.clusters.any(cluster => (cluster.center - root).abs() <= cluster.radius + 1e-6)
   }
+}
+
+test "a tolerance that only the tidied circles would miss is refined further for" {
+  // The first is at the limit of the arithmetic, and the second stops while it's still very rough.
+  (coefficients, tolerance, can_be_met) = each(
+    (
+      [1.0, -4.046859711408615, 6.140578417573579, -4.140577700921334, 1.04685899475637].list(),
+      1e-15,
+      false,
+    ),
+    ([0.24241322997770143, 0.6722470143665272, -0.4245137831298152].list(), 13.0, true),
+  )
+
+  roots = polyroots.solve(coefficients, tolerance)
+  disks = roots.clusters.flat_map(cluster => cluster.disks)
+  expect disks.all(disk => disk.radius <= tolerance * disk.center.abs())
+  expect roots.meets_tolerance == can_be_met
+  expect_tidy_and_decided(roots, tolerance)
+}
+
+test "refining further for a tidied circle doesn't turn an answer into a failure" {
+  // One root is 1% past the largest F64, and a rough guess at it fits.
+  coefficients = [F64(1).ldexp(-1030), F64(0.852).ldexp(-6), F64(-0.15958).ldexp(1018)]
+  expect polyroots.solve(coefficients, 0.0) fails :root_too_large
+
+  roots = polyroots.solve(coefficients, 13.0)
+  expect roots.clusters.size == 2 and not roots.meets_tolerance
+  expect roots.clusters.all(cluster => count_in_disk(reals(coefficients), bounds(cluster)) == 1)
 }
 
 test "a tolerance is met even if the guesses stall in worse places for having stopped once" {

@@ -58,7 +58,7 @@ test "the headroom can show a family to be stable where its disks can't" {
   expect headroom(loop_gains, errors, :left_half_plane) >= 1.0
 }
 
-test "a family that solving calls stable has a headroom of at least 1" {
+test "a family that gets a yes for the circle has a headroom of at least 1 there" {
   (delay, count, limit) = each((6, 20, 286.8), (4, 21, 95.6))
   (filter, errors) = (combs(delay, Complex { re: 0.5 }, count), Errors.fraction(1e-12))
   expect polyroots.solve_complex(filter, 1e-9, errors).inside_unit_circle() == :yes
@@ -66,13 +66,13 @@ test "a family that solving calls stable has a headroom of at least 1" {
   expect headroom_complex(filter, errors, :left_half_plane) == 0.0
 }
 
-test "the same for the half-plane" {
+test "a family that gets a yes for the half-plane has a headroom of at least 1 there" {
   (loop_gains, errors) = (combs(1, Complex { re: -0.5 }, 40), Errors.fraction(1e-20))
   expect polyroots.solve_complex(loop_gains, 1e-9, errors).in_left_half_plane() == :yes
   expect headroom_complex(loop_gains, errors, :left_half_plane) >= 1.0
 }
 
-test "the same for a constant that's only just larger than its error" {
+test "a constant that's only just larger than its error gets a yes, and a headroom of 1" {
   (constant, errors) = ([Complex { re: 1e17, im: 8.13 }], Errors.absolute([1e17]))
   expect polyroots.solve_complex(constant, 1e-9, errors).inside_unit_circle() == :yes
   expect headroom_complex(constant, errors, each(Region.all)) == 1.0

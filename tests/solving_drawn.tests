@@ -1,4 +1,4 @@
-// Checks the package's answers against exact arithmetic.
+// Checks the answers for drawn polynomials with no errors against exact arithmetic.
 
 import polyroots { Complex }
 import random { Rng }

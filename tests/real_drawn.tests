@@ -1,33 +1,11 @@
 // Checks the answers about being real against known roots and exact arithmetic.
 
-import polyroots { Cluster, Complex, Disk, Roots }
+import polyroots { Cluster, Complex }
 import random { Rng }
-import ./checks { bounds, expect_exact_zeros, expect_true_of }
+import ./checks { bounds, expect_exact_zeros, expect_tidy_and_decided, expect_true_of }
 import ./counting { count_in_disk }
-import ./exact { Exact, contains, share_a_point, value_at }
-import ./samples { random_tolerance, reals, with_roots }
-
-// Whether every other cluster's disks are more than ten times its radius from its center.
-fn is_far_from_others(roots: Roots, index: Int) -> Bool {
-  moat = Disk { center: roots.clusters[index].center, radius: 10.0 * roots.clusters[index].radius }
-  every at, other in roots.clusters {
-    at == index or not other.disks.any(disk => share_a_point(moat, disk))
-  }
-}
-
-fn expect_tidy_and_decided(roots: Roots, tolerance: F64) {
-  for index, cluster in roots.clusters {
-    expect cluster.disks.all(disk => contains(bounds(cluster), disk))
-    match cluster.on_real_axis {
-      :yes => expect cluster.center.im.bits() == 0
-      :no => {}
-      :undecided => expect cluster.count > 1 or not is_far_from_others(roots, index)
-    }
-  }
-
-  expect roots.meets_tolerance
-    == roots.clusters.all(cluster => cluster.radius <= tolerance * cluster.center.abs())
-}
+import ./exact { Exact, value_at }
+import ./samples { random_tolerance, with_roots }
 
 // Real roots and pairs, which often repeat or crowd. They multiply out with no rounding.
 fn mirrored_roots(edit rng: Rng) -> List<Complex> {
@@ -98,32 +76,4 @@ test "a quadratic's answers agree with its discriminant, even at the ends of the
   exact = coefficients.map(number => Exact.real(number))
   is_pair = exact[1].times(exact[1]).minus(exact[0].times(exact[2]).shifted(2)).re.sign() < 0
   expect roots.clusters.all(cluster => cluster.on_real_axis != if is_pair { :yes } else { :no })
-}
-
-test "a tolerance that only the tidied circles would miss is refined further for" {
-  // The first is at the limit of the arithmetic, and the second stops while it's still very rough.
-  (coefficients, tolerance, can_be_met) = each(
-    (
-      [1.0, -4.046859711408615, 6.140578417573579, -4.140577700921334, 1.04685899475637].list(),
-      1e-15,
-      false,
-    ),
-    ([0.24241322997770143, 0.6722470143665272, -0.4245137831298152].list(), 13.0, true),
-  )
-
-  roots = polyroots.solve(coefficients, tolerance)
-  disks = roots.clusters.flat_map(cluster => cluster.disks)
-  expect disks.all(disk => disk.radius <= tolerance * disk.center.abs())
-  expect roots.meets_tolerance == can_be_met
-  expect_tidy_and_decided(roots, tolerance)
-}
-
-test "refining further for a tidied circle doesn't turn an answer into a failure" {
-  // One root is 1% past the largest F64, and a rough guess at it fits.
-  coefficients = [F64(1).ldexp(-1030), F64(0.852).ldexp(-6), F64(-0.15958).ldexp(1018)]
-  expect polyroots.solve(coefficients, 0.0) fails :root_too_large
-
-  roots = polyroots.solve(coefficients, 13.0)
-  expect roots.clusters.size == 2 and not roots.meets_tolerance
-  expect roots.clusters.all(cluster => count_in_disk(reals(coefficients), bounds(cluster)) == 1)
 }
