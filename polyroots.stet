@@ -29,6 +29,7 @@ import ./src/inclusion { disks_around }
 import ./src/scaled { Scaled }
 import ./src/stability { are_inside, follows_from, side, verdict }
 import ./src/units { units }
+import ./src/verdicts
 import ./src/widening { could_fit, disks_for }
 
 pub type Complex = complex.Complex
@@ -36,7 +37,7 @@ pub type Disk = disk.Disk
 pub type Cluster = clusters.Cluster
 pub type Errors = coefficient_errors.Errors
 pub type Region = stability.Region
-pub type Verdict = stability.Verdict
+pub type Verdict = verdicts.Verdict
 
 pub type Problem =
   | bad_tolerance

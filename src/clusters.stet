@@ -6,7 +6,7 @@ import ./geometry { do_meet, is_origin, misses_real_axis }
 import ./points {
   Point, disks_with_a_common_point_meet, holds, missing_the_axis_covers_every_point,
 }
-import ./stability { Verdict }
+import ./verdicts { Verdict }
 
 // Roots that couldn't be separated from each other, or one root by itself.
 pub type Cluster {

@@ -1,5 +1,5 @@
 import ./clusters { clusters_of }
-import ./stability { Verdict }
+import ./verdicts { Verdict }
 import ../tests/samples { disk_at }
 
 fn marked(disks: [Disk]) -> List<Cluster> {

@@ -4,17 +4,15 @@ import ./clusters { Cluster, all_disks }
 import ./disk { Disk, compare_length }
 import ./geometry {
   is_bounded, is_inside_circle, is_left_of_axis, is_outside_circle, is_right_of_axis, square,
-  squares_keep_order,
 }
 import ./points {
   Point, axis_sides_cover_every_point, circle_sides_cover_every_point, holds, is_in_unit_circle,
 }
 import ./units { negation_is_exact, order_is_exact, units, whole_units }
+import ./verdicts { Verdict }
 
 // Neither region includes its boundary.
 pub type Region = unit_circle | left_half_plane
-
-pub type Verdict = yes | no | undecided
 
 // A disk is crossing if it has points both in the region and out of it.
 pub type Side = inside | outside | crossing
@@ -100,21 +98,8 @@ pub spec fn follows_from(answer: Verdict, clusters: [Cluster], region: Region) -
     }
 }
 
-// Wherever the roots really are in their clusters' disks, a yes or a no is right. Pick any one root
-// from each cluster, and let `is_in_region` say where those are.
-pub proof fn verdict_is_never_wrong(clusters: [Cluster], region: Region, is_in_region: [Bool]) {
-  require is_in_region.size == clusters.size
-  require every i, cluster in clusters {
-    any disk in cluster.disks {
-      side(disk, region) != if is_in_region[i] { :outside } else { :inside }
-    }
-  }
-
-  claim if verdict(clusters, region) == :yes { is_in_region.all(is_in => is_in) }
-  claim if verdict(clusters, region) == :no { is_in_region.has(false) }
-}
-
-// A disk is inside if its rightmost point is, and outside if its leftmost point is.
+// The other claims about a disk's side use exact values. This adds that a caller who works out its
+// rightmost and leftmost points in F64s finds the same side, even if they round or overflow.
 pub proof fn axis_side_is_right(disk: Disk) {
   require disk.center.re.is_finite(), disk.radius >= 0.0
 
