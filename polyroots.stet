@@ -12,7 +12,7 @@ pub module
 must only panic explicitly
 
 import ./src/aberth { refine }
-import ./src/clusters { all_disks, are_apart, are_only_zeros_real, clusters_of }
+import ./src/clusters { all_disks, are_apart, clusters_of, is_yes_only_for_zeros }
 import ./src/complex
 import ./src/conjugates {
   are_lone_roots_decided, have_same_disks, is_each_yes_earned, mark_real_roots,
@@ -203,7 +203,7 @@ fn family_roots(family: Family, zero_count: Size, tolerance: F64) -> Roots? {
   }
 
   claim if result is some(roots) {
-    reports_tolerance(roots, tolerance) and are_only_zeros_real(roots.clusters)
+    reports_tolerance(roots, tolerance) and is_yes_only_for_zeros(roots.clusters)
   }
 
   claim every region: Region {
@@ -280,7 +280,7 @@ fn refined_roots(coefficients: [Complex], zero_count: Size, tolerance: F64) -> R
 // Marks the real roots, if the coefficients are real. Those have to be the given ones, since
 // scaling can round a tiny imaginary part to 0.
 fn tidied(take roots: Roots, coefficients: [Complex], tolerance: F64) -> Roots {
-  proved require reports_tolerance(roots, tolerance) and are_only_zeros_real(roots.clusters)
+  proved require reports_tolerance(roots, tolerance) and is_yes_only_for_zeros(roots.clusters)
 
   claim result.degree == (old roots).degree and result.zero_count == (old roots).zero_count
   claim have_same_disks(result.clusters, (old roots).clusters)
@@ -425,7 +425,7 @@ fn roots_at(reduced: [Scaled], guesses: [Scaled], zero_count: Size, tolerance: F
   }
 
   claim if result is some(roots) { reports_tolerance(roots, tolerance) }
-  claim if result is some(roots) { are_only_zeros_real(roots.clusters) }
+  claim if result is some(roots) { is_yes_only_for_zeros(roots.clusters) }
 
   disks = disks_around(reduced, guesses)
   if disks.any(each => not each.center.is_finite()) { return none }
@@ -435,7 +435,7 @@ fn roots_at(reduced: [Scaled], guesses: [Scaled], zero_count: Size, tolerance: F
 // The disks are for all but the zero roots.
 fn roots_in(take disks: List<Disk>, zero_count: Size, tolerance: F64) -> Roots {
   claim result.degree == (old disks).size + zero_count and result.zero_count == zero_count
-  claim reports_tolerance(result, tolerance) and are_only_zeros_real(result.clusters)
+  claim reports_tolerance(result, tolerance) and is_yes_only_for_zeros(result.clusters)
   claim every region: Region {
     is_all_inside(result, region) == are_stable(old disks, zero_count, region)
   }
@@ -502,7 +502,7 @@ spec fn reports_real_roots(roots: Roots, are_paired: Bool) -> Bool {
   if are_paired {
     are_lone_roots_decided(roots.clusters)
   } else {
-    are_only_zeros_real(roots.clusters)
+    is_yes_only_for_zeros(roots.clusters)
   }
 }
 

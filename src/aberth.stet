@@ -11,7 +11,7 @@ import ./scaled { Scaled, scale_factor }
 
 // A guess stops once the polynomial's value there is within this many times its error bound. Going
 // on would crowd the guesses at a multiple root, which makes their disks larger and not smaller.
-const noise_margin = 16.0
+const noise_factor = 16.0
 
 // The disks need distinct guesses, so none may come this close to another, relative to its size.
 const closest_approach = 1e-20
@@ -82,7 +82,7 @@ fn iterate(coefficients: [Scaled], edit guesses: [Scaled], small_step: F64) -> L
     var still_moving = List<Int>()
     for at, index in moving {
       here = evaluations[at]
-      if here.value.abs() <= noise_margin * here.error {
+      if here.value.abs() <= noise_factor * here.error {
         stalled.push(index)
       } else if not advance(edit guesses, index, here, max(small_step, F64.epsilon())) {
         still_moving.push(index)
@@ -167,13 +167,13 @@ fn try_step(edit guesses: [Scaled], index: Int, step: Complex) -> Bool {
 simd fn count_within(distance: F64, guess: Scaled, others: [Scaled]) -> Int {
   var counts = [0; lanes], at: Size = 0
   while at + lanes <= others.size {
-    for k in 0..lanes { counts[k] += Int(is_within(distance, guess, others[at + k])) }
+    for k in 0..lanes { counts[k] += Int(are_close(distance, guess, others[at + k])) }
     at += lanes
   }
 
-  counts.sum() + others[at..].count(other => is_within(distance, guess, other))
+  counts.sum() + others[at..].count(other => are_close(distance, guess, other))
 }
 
-inline fn is_within(distance: F64, guess: Scaled, other: Scaled) -> Bool {
+inline fn are_close(distance: F64, guess: Scaled, other: Scaled) -> Bool {
   guess.minus(other, guess.exponent).abs_squared() <= distance * distance
 }

@@ -58,14 +58,14 @@ pub fn clusters_of(disks: [Disk]) -> List<Cluster> {
   claim result.sum(cluster => cluster.count) == disks.size
   claim is_permutation(all_disks(result), disks)
   claim are_apart(result)
-  claim are_only_zeros_real(result)
+  claim is_yes_only_for_zeros(result)
 
   var clusters = List<Cluster>(), rest = copy disks
   while not rest.is_empty() {
     invariant clusters.sum(cluster => cluster.count) + rest.size == disks.size
     invariant is_permutation(all_disks(clusters) + rest, disks)
-    invariant are_apart(clusters) and are_only_zeros_real(clusters)
-    invariant every cluster in clusters { is_clear_of(cluster.disks, rest) }
+    invariant are_apart(clusters) and is_yes_only_for_zeros(clusters)
+    invariant every cluster in clusters { share_no_point(cluster.disks, rest) }
     decreases rest.size
 
     clusters.push(Cluster(take_group(edit rest)))
@@ -79,13 +79,13 @@ fn take_group(edit rest: List<Disk>) -> List<Disk> {
   require not rest.is_empty()
 
   claim result.size >= 1 and is_permutation(result + rest, old rest)
-  claim is_clear_of(result, rest) and is_connected(result)
+  claim share_no_point(result, rest) and is_connected(result)
 
   var group: List<Disk> = [rest.remove(0)], searched = 0
   while searched < group.size {
     invariant 0 <= searched <= group.size and group.size >= 1
     invariant is_permutation(group + rest, old rest)
-    invariant is_clear_of(group[..searched], rest) and is_connected(group)
+    invariant share_no_point(group[..searched], rest) and is_connected(group)
     decreases group.size + rest.size - searched
 
     member = group[searched]
@@ -104,11 +104,13 @@ fn take_group(edit rest: List<Disk>) -> List<Disk> {
 // No disk overlaps one in a later cluster.
 pub spec fn are_apart(clusters: [Cluster]) -> Bool {
   every later in 0..clusters.size {
-    every earlier in 0..later { is_clear_of(clusters[earlier].disks, clusters[later].disks) }
+    every earlier in 0..later {
+      share_no_point(clusters[earlier].disks, clusters[later].disks)
+    }
   }
 }
 
-spec fn is_clear_of(these: [Disk], those: [Disk]) -> Bool {
+spec fn share_no_point(these: [Disk], those: [Disk]) -> Bool {
   every this in these {
     every that in those { not do_meet(this, that) }
   }
@@ -125,7 +127,8 @@ pub spec fn has_only_zeros(disks: [Disk]) -> Bool {
   every disk in disks { is_origin(disk) }
 }
 
-pub spec fn are_only_zeros_real(clusters: [Cluster]) -> Bool {
+// No cluster has been given a yes about being real, unless all of its roots are zero roots.
+pub spec fn is_yes_only_for_zeros(clusters: [Cluster]) -> Bool {
   every cluster in clusters {
     if cluster.on_real_axis == :yes { has_only_zeros(cluster.disks) }
   }

@@ -5,7 +5,7 @@
 //
 // This doesn't hold for a family, since an error can make a real coefficient complex.
 
-import ./clusters { Cluster, are_only_zeros_real, has_only_zeros }
+import ./clusters { Cluster, has_only_zeros, is_yes_only_for_zeros }
 import ./disk { Disk }
 import ./geometry { do_meet }
 import ./points {
@@ -15,7 +15,7 @@ import ./points {
 // Gives a yes to each undecided cluster of one root that's far enough from the others, and centers
 // it on the axis. No disk is changed, so nor is any answer about stability.
 pub fn mark_real_roots(edit clusters: [Cluster]) {
-  proved require are_only_zeros_real(clusters)
+  proved require is_yes_only_for_zeros(clusters)
 
   claim have_same_disks(clusters, old clusters)
   claim is_each_yes_earned(clusters) and are_lone_roots_decided(clusters)
@@ -29,13 +29,14 @@ pub fn mark_real_roots(edit clusters: [Cluster]) {
 
     // The disk reaches the axis, so this circle stays within about three radii of its center.
     circle = cluster.disks[0].with_mirror_image()
-    if is_clear_of(circle, clusters[..index]) and is_clear_of(circle, clusters[index + 1..]) {
+    if misses_every_cluster(circle, clusters[..index])
+        and misses_every_cluster(circle, clusters[index + 1..]) {
       clusters[index].mark_real(circle)
     }
   }
 }
 
-fn is_clear_of(circle: Disk, clusters: [Cluster]) -> Bool {
+fn misses_every_cluster(circle: Disk, clusters: [Cluster]) -> Bool {
   claim result == every cluster in clusters { misses(circle, cluster) }
 
   clusters.all(cluster => not cluster.disks.any(disk => circle.overlaps(disk)))

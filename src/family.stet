@@ -17,7 +17,7 @@ import ./aberth { refine }
 import ./complex { Complex }
 import ./disk { rounded_down, rounded_up }
 import ./guesses { starting_guesses }
-import ./inclusion { corrections_at }
+import ./inclusion { corrections_at, slack }
 import ./scaled { Scaled, scale_factor, shifted }
 
 pub type Family {
@@ -115,8 +115,10 @@ pub fn Family.margin(self, gaps: [F64], reach: F64) -> F64 {
     }
   }
 
+  // Each coefficient adds under 2 epsilons of rounding error to a sum, a product or their quotient.
   (error, error_exponent) = error_at(@errors, reach)
-  bound = shifted(product * @trust(gaps) / (@slack() * error), exponent - error_exponent)
+  quotient = product * @trust(gaps) / (slack(gaps.size) * error)
+  bound = shifted(quotient, exponent - error_exponent)
 
   // A result that underflows may have been rounded up.
   if reach.is_finite() and bound >= F64.smallest_normal() {
@@ -135,11 +137,8 @@ pub fn Family.trust(self, gaps: [F64]) -> F64 {
 
   var pull = 0.0
   for at, gap in gaps { pull += @corrections[at] / gap }
-  1.0 - @slack() * pull
+  1.0 - slack(gaps.size) * pull
 }
-
-// Each coefficient adds under 2 epsilons of rounding error to a sum, a product or their quotient.
-fn Family.slack(self) -> F64 { 1.0 + 4.0 * F64(@centers.size + 4) * F64.epsilon() }
 
 // Returns at least E(reach), apart from rounding, as a number and a power of two to multiply it by.
 fn error_at(errors: [Scaled], reach: F64) -> (F64, F64) {

@@ -60,10 +60,13 @@ pub fn correction_bound(
   (distances, exponent) = distance_product(guesses, index)
 
   // Each guess adds under 2 epsilons of rounding error, here and in the sum of the shares.
-  margin = 1.0 + 4.0 * F64(guesses.size + 4) * F64.epsilon()
-  size = margin * (here.value.abs() + here.error) / (leading.mantissa.abs() * distances)
+  size =
+    slack(guesses.size) * (here.value.abs() + here.error) / (leading.mantissa.abs() * distances)
   (size, here.exponent - leading.exponent - exponent)
 }
+
+// A factor that makes up for under 2 epsilons of rounding error from each root or coefficient.
+pub inline fn slack(degree: Size) -> F64 { 1.0 + 4.0 * F64(degree + 4) * F64.epsilon() }
 
 // Returns the product of the distances from one guess to the others, as a number and a power of two
 // to multiply it by. It's 0 if two guesses are too close to measure, so the disk is infinite.
