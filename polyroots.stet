@@ -18,53 +18,26 @@ import ./src/conjugates {
   are_lone_roots_decided, have_same_disks, is_each_yes_earned, mark_real_roots,
 }
 import ./src/disk
-import ./src/errors as coefficient_errors {
-  are_all_zero, can_cancel, error_sizes, fits, span_of_terms,
-}
-import ./src/family { Family, family_around }
-import ./src/geometry { is_origin, size_squared, square }
+import ./src/errors
+import ./src/family { Family }
+import ./src/geometry { is_origin }
 import ./src/guesses { starting_guesses }
 import ./src/headroom { headroom_of }
 import ./src/inclusion { disks_around }
+import ./src/input { checked_input, has_shape, is_exact, is_size, refusal }
+import ./src/problems
 import ./src/scaled { Scaled }
 import ./src/stability { are_inside, follows_from, side, verdict }
-import ./src/units { units }
 import ./src/verdicts
 import ./src/widening { could_fit, disks_for }
 
 pub type Complex = complex.Complex
 pub type Disk = disk.Disk
 pub type Cluster = clusters.Cluster
-pub type Errors = coefficient_errors.Errors
+pub type Errors = errors.Errors
 pub type Region = stability.Region
 pub type Verdict = verdicts.Verdict
-
-pub type Problem =
-  | bad_tolerance
-  // It holds the position of the first such coefficient.
-  | not_finite(Int)
-  | wrong_error_count
-  // It holds the position of the first error that's negative or not finite.
-  | bad_error(Int)
-  | bad_fraction
-  | zero_polynomial
-  | uncertain_degree
-  | root_too_large
-
-Problem is Shown {
-  fn text(self) -> Text {
-    match self {
-      :bad_tolerance => "the tolerance has to be a finite number that's 0 or more"
-      :not_finite(index) => "the coefficient at index {index} isn't finite"
-      :wrong_error_count => "there has to be one error for each coefficient"
-      :bad_error(index) => "the error at index {index} has to be a finite number that's 0 or more"
-      :bad_fraction => "the fraction has to be a finite number that's 0 or more"
-      :zero_polynomial => "the polynomial is 0, so every number is a root"
-      :uncertain_degree => "the first coefficient could be 0, so the degree is uncertain"
-      :root_too_large => "a root is too large for an F64"
-    }
-  }
-}
+pub type Problem = problems.Problem
 
 pub type Roots {
   pub readonly degree: Size,
@@ -105,7 +78,8 @@ pub fn solve(coefficients: [F64], tolerance: F64, errors: Errors = :fraction(0.0
   spec as_complex = coefficients.map(re => Complex { re })
 
   claim if succeeds {
-    has_shape_of(result, as_complex, errors) and reports_tolerance(result, tolerance)
+    has_shape(as_complex, errors, result.degree, result.zero_count)
+      and reports_tolerance(result, tolerance)
   }
 
   claim if succeeds { reports_real_roots(result, is_exact(errors)) }
@@ -136,7 +110,8 @@ pub fn solve_complex(
   errors: Errors = :fraction(0.0),
 ) -> Roots fails Problem {
   claim if succeeds {
-    has_shape_of(result, coefficients, errors) and reports_tolerance(result, tolerance)
+    has_shape(coefficients, errors, result.degree, result.zero_count)
+      and reports_tolerance(result, tolerance)
   }
 
   claim if succeeds {
@@ -160,40 +135,22 @@ pub fn solve_complex(
 
   // Otherwise a yes comes from the family's disks, in which the tolerance has no say.
   claim if is_size(tolerance)
-      and not is_exact(errors)
-      and checked_span(coefficients, errors) returns (first, last) {
+      and checked_input(coefficients, errors) returns input
+      and input.family() is some(family) {
     every region: Region {
-      (succeeds and is_all_inside(result, region)) == gets_yes(
-        family_between(first, last, coefficients, errors),
-        coefficients.size - 1 - last,
-        region,
-      )
+      (succeeds and is_all_inside(result, region)) == gets_yes(family, input.zero_count, region)
     }
   }
 
   claim terminates
 
   if not is_size(tolerance) { fail :bad_tolerance }
-  (first, last) = checked_span(coefficients, errors)
-
-  // Each zero at the end is a factor of z, and dropping it divides by z with no rounding.
-  zero_count = coefficients.size - 1 - last
-  if not are_all_zero(errors) {
-    family = family_between(first, last, coefficients, errors)
-    return family_roots(family, zero_count, tolerance) else fail :root_too_large
+  input = checked_input(coefficients, errors)
+  if input.family() is some(family) {
+    return family_roots(family, input.zero_count, tolerance) else fail :root_too_large
   }
 
-  exact_roots(coefficients[first..=last], zero_count, tolerance) else fail :root_too_large
-}
-
-// The family of the coefficients that count, as `checked_span` finds them.
-fn family_between(first: Size, last: Size, coefficients: [Complex], errors: Errors) -> Family {
-  proved require fits(errors, coefficients), first <= last < coefficients.size
-  proved require not coefficients[first].is_zero()
-
-  claim result.centers.size == last - first
-
-  family_around(coefficients[first..=last], error_sizes(errors, coefficients)[first..=last])
+  exact_roots(input.terms, input.zero_count, tolerance) else fail :root_too_large
 }
 
 // Returns none if a root is too large for an F64.
@@ -336,15 +293,10 @@ pub fn headroom_complex(coefficients: [Complex], errors: Errors, region: Region)
 
   claim terminates
 
-  (first, last) = checked_span(coefficients, errors)
+  input = checked_input(coefficients, errors)
   is_stable = is_shown_stable(coefficients, region)
-  if are_all_zero(errors) {
-    return if is_stable { F64.infinity() } else { 0.0 }
-  }
-
-  family = family_between(first, last, coefficients, errors)
-  zero_count = coefficients.size - 1 - last
-  prove checked_span(coefficients, errors) returns span and span == (first, last)
+  family = input.family() else return if is_stable { F64.infinity() } else { 0.0 }
+  zero_count = input.zero_count
   prove not is_exact(errors)
   prove every tolerance: F64 {
     if solve_complex(coefficients, tolerance, errors) returns roots {
@@ -384,37 +336,6 @@ fn is_shown_stable(coefficients: [Complex], region: Region) -> Bool {
   roots = solve_complex(coefficients, tolerance: 0.0) catch _ { return false }
   verdict(roots.clusters, region) == :yes
 }
-
-// Refuses bad input, and returns the positions of the first and the last coefficient that count.
-fn checked_span(coefficients: [Complex], errors: Errors) -> (Size, Size) fails Problem {
-  claim if refusal(coefficients, errors) is some(problem) { fails problem } else { succeeds }
-
-  if coefficients.find_where(number => not number.is_finite()) is some(index) {
-    fail :not_finite(index)
-  }
-
-  if not fits(errors, coefficients) { fail :wrong_error_count }
-  match errors {
-    :absolute(sizes) => {
-      if sizes.find_where(size => not is_size(size)) is some(index) { fail :bad_error(index) }
-    }
-    :fraction(share) => {
-      if not is_size(share) { fail :bad_fraction }
-    }
-  }
-
-  (first, last) = span_of_terms(errors, coefficients) else fail :zero_polynomial
-  spec degree = coefficients.size - 1 - first
-  prove is_degree(coefficients, errors, degree)
-  prove every power in 0..coefficients.size {
-    is_degree(coefficients, errors, power) == (power == degree)
-  }
-
-  if can_cancel(errors, coefficients, first) { fail :uncertain_degree }
-  (first, last)
-}
-
-fn is_size(number: F64) -> Bool { number.is_finite() and number >= 0.0 }
 
 // Returns what the guesses show about the roots, or none if one is too large for an F64.
 fn roots_at(reduced: [Scaled], guesses: [Scaled], zero_count: Size, tolerance: F64) -> Roots? {
@@ -518,45 +439,6 @@ spec fn reports_tolerance(roots: Roots, tolerance: F64) -> Bool {
     }
 }
 
-// The first reason to refuse the coefficients and their errors, if there is one.
-spec fn refusal(coefficients: [Complex], errors: Errors) -> Problem? {
-  if coefficients.find_where(each => not (each.re.is_finite() and each.im.is_finite()))
-      is some(index) {
-    return :not_finite(index)
-  }
-
-  if errors is :absolute(sizes) {
-    if sizes.size != coefficients.size { return :wrong_error_count }
-    if sizes.find_where(size => not 0.0 <= size < F64.infinity()) is some(index) {
-      return :bad_error(index)
-    }
-  }
-
-  if errors is :fraction(share) and not 0.0 <= share < F64.infinity() { return :bad_fraction }
-
-  if not any power in 0..coefficients.size { has_term(coefficients, errors, power) } {
-    return :zero_polynomial
-  }
-
-  is_uncertain = any power in 0..coefficients.size {
-    is_degree(coefficients, errors, power) and could_vanish(coefficients, errors, power)
-  }
-
-  if is_uncertain { :uncertain_degree } else { none }
-}
-
-spec fn is_degree(coefficients: [Complex], errors: Errors, power: Int) -> Bool {
-  has_term(coefficients, errors, power)
-    and every higher in power + 1..coefficients.size { not has_term(coefficients, errors, higher) }
-}
-
-spec fn is_exact(errors: Errors) -> Bool {
-  match errors {
-    :absolute(sizes) => every size in sizes { size == 0.0 }
-    :fraction(share) => share == 0.0
-  }
-}
-
 // With errors, the headroom is finite. With none, it's infinite if solving gives a yes, or else 0.
 spec fn has_ends_right(
   factor: F64,
@@ -569,31 +451,4 @@ spec fn has_ends_right(
   } else {
     0.0 <= factor < F64.infinity()
   }
-}
-
-// Whether a term's error is as large as its coefficient, with no rounding.
-spec fn could_vanish(coefficients: [Complex], errors: Errors, power: Int) -> Bool {
-  index = coefficients.size - 1 - power
-  match errors {
-    :absolute(sizes) => coefficients.get(index) is some(number)
-      and sizes.get(index) is some(size)
-      and size_squared(number) <= square(units(size))
-    :fraction(share) => share >= 1.0
-  }
-}
-
-// The degree is the highest power that has a term, and the count of zero roots is the lowest.
-spec fn has_shape_of(roots: Roots, coefficients: [Complex], errors: Errors) -> Bool {
-  has_term(coefficients, errors, roots.degree)
-    and has_term(coefficients, errors, roots.zero_count)
-    and every power in 0..coefficients.size {
-      if has_term(coefficients, errors, power) { roots.zero_count <= power <= roots.degree }
-    }
-}
-
-// Whether some member of the family has a term of this power.
-spec fn has_term(coefficients: [Complex], errors: Errors, power: Int) -> Bool {
-  index = coefficients.size - 1 - power
-  (coefficients.get(index) is some(number) and (number.re != 0.0 or number.im != 0.0))
-    or (errors is :absolute(sizes) and sizes.get(index) is some(size) and size != 0.0)
 }
