@@ -11,25 +11,20 @@ pub module
 
 must only panic explicitly
 
-import ./src/aberth { refine }
-import ./src/clusters { all_disks, are_apart, clusters_of, is_yes_only_for_zeros }
+part src/solving
+
+import ./src/clusters { all_disks, are_apart }
 import ./src/complex
-import ./src/conjugates {
-  are_lone_roots_decided, have_same_disks, is_each_yes_earned, mark_real_roots,
-}
+import ./src/conjugates { are_real, is_each_yes_earned, reports_real_roots }
 import ./src/disk
 import ./src/errors
-import ./src/family { Family }
 import ./src/geometry { is_origin }
-import ./src/guesses { starting_guesses }
 import ./src/headroom { headroom_of }
-import ./src/inclusion { disks_around }
 import ./src/input { checked_input, has_shape, is_exact, is_size, refusal }
 import ./src/problems
-import ./src/scaled { Scaled }
 import ./src/stability { are_inside, follows_from, side, verdict }
 import ./src/verdicts
-import ./src/widening { could_fit, disks_for }
+import ./src/widening { could_fit }
 
 pub type Complex = complex.Complex
 pub type Disk = disk.Disk
@@ -82,7 +77,7 @@ pub fn solve(coefficients: [F64], tolerance: F64, errors: Errors = :fraction(0.0
       and reports_tolerance(result, tolerance)
   }
 
-  claim if succeeds { reports_real_roots(result, is_exact(errors)) }
+  claim if succeeds { reports_real_roots(result.clusters, is_exact(errors)) }
 
   claim if not 0.0 <= tolerance < F64.infinity() {
     fails :bad_tolerance
@@ -115,7 +110,7 @@ pub fn solve_complex(
   }
 
   claim if succeeds {
-    reports_real_roots(result, are_real(coefficients) and is_exact(errors))
+    reports_real_roots(result.clusters, are_real(coefficients) and is_exact(errors))
   }
 
   claim if not 0.0 <= tolerance < F64.infinity() {
@@ -130,7 +125,8 @@ pub fn solve_complex(
   claim if succeeds and is_exact(errors) {
     terms =
       coefficients[coefficients.size - 1 - result.degree..coefficients.size - result.zero_count]
-    exact_roots(terms, result.zero_count, tolerance) is some(roots) and identical(result, roots)
+    solve_without_errors(terms, result.zero_count, tolerance) is some(roots)
+      and identical(result, roots)
   }
 
   // Otherwise a yes comes from the family's disks, in which the tolerance has no say.
@@ -147,111 +143,10 @@ pub fn solve_complex(
   if not is_size(tolerance) { fail :bad_tolerance }
   input = checked_input(coefficients, errors)
   if input.family() is some(family) {
-    return family_roots(family, input.zero_count, tolerance) else fail :root_too_large
+    return solve_with_errors(family, input.zero_count, tolerance) else fail :root_too_large
   }
 
-  exact_roots(input.terms, input.zero_count, tolerance) else fail :root_too_large
-}
-
-// Returns none if a root is too large for an F64.
-fn family_roots(family: Family, zero_count: Size, tolerance: F64) -> Roots? {
-  claim if result is some(roots) {
-    roots.degree == family.centers.size + zero_count and roots.zero_count == zero_count
-  }
-
-  claim if result is some(roots) {
-    reports_tolerance(roots, tolerance) and is_yes_only_for_zeros(roots.clusters)
-  }
-
-  claim every region: Region {
-    (result is some(roots) and is_all_inside(roots, region)) == gets_yes(family, zero_count, region)
-  }
-
-  if family.centers.any(center => not center.is_finite()) { return none }
-  roots_in(disks_for(family), zero_count, tolerance)
-}
-
-// Solves a polynomial that has no errors and no zeros at its ends. Returns none if a root is too
-// large for an F64.
-fn exact_roots(coefficients: [Complex], zero_count: Size, tolerance: F64) -> Roots? {
-  require not coefficients.is_empty()
-
-  claim if result is some(roots) {
-    roots.degree == coefficients.size - 1 + zero_count and roots.zero_count == zero_count
-  }
-
-  claim if result is some(roots) { reports_tolerance(roots, tolerance) }
-  claim if result is some(roots) { reports_real_roots(roots, are_real(coefficients)) }
-
-  claim if result is some(roots)
-      and not roots.meets_tolerance
-      and tolerance > 0.0
-      and refined_roots(coefficients, zero_count, 0.0) is some(finest) {
-    any cluster in finest.clusters { not is_within(cluster, tolerance) }
-  }
-
-  roots = try refined_roots(coefficients, zero_count, tolerance)
-  if roots.meets_tolerance or tolerance == 0.0 { return roots }
-
-  // Guesses that have stopped once stall in other places than those that never did, and at a
-  // repeated root either may be the better.
-  if refined_roots(coefficients, zero_count, 0.0) is some(finest)
-      and finest.clusters.all(cluster => is_within(cluster, tolerance)) {
-    return Roots { ..finest, meets_tolerance: true }
-  }
-
-  roots
-}
-
-// Refines one set of guesses until they meet the tolerance, or can't be improved.
-fn refined_roots(coefficients: [Complex], zero_count: Size, tolerance: F64) -> Roots? {
-  require not coefficients.is_empty()
-
-  claim if result is some(roots) {
-    roots.degree == coefficients.size - 1 + zero_count and roots.zero_count == zero_count
-  }
-
-  claim if result is some(roots) { reports_tolerance(roots, tolerance) }
-  claim if result is some(roots) { reports_real_roots(roots, are_real(coefficients)) }
-
-  reduced = coefficients.map(number => Scaled(number))
-  var guesses = starting_guesses(reduced)
-
-  // A disk's radius is up to about twice the degree times its guess's last step, so this is nearly
-  // always small enough. If it isn't, go as far as the arithmetic allows.
-  refine(reduced, edit guesses, small_step: tolerance / (4.0 * F64(reduced.size)))
-  var rough: Roots? = none
-  if roots_at(reduced, guesses, zero_count, tolerance) is some(found)
-      and (found.meets_tolerance or tolerance == 0.0) {
-    roots = tidied(found, coefficients, tolerance)
-    if roots.meets_tolerance or tolerance == 0.0 { return roots }
-    rough = roots
-  }
-
-  // If it's only for tidying's sake that this goes on, it mustn't turn an answer into a failure.
-  refine(reduced, edit guesses, small_step: 0.0)
-  refined = roots_at(reduced, guesses, zero_count, tolerance) else return rough
-  tidied(refined, coefficients, tolerance)
-}
-
-// Marks the real roots, if the coefficients are real. Those have to be the given ones, since
-// scaling can round a tiny imaginary part to 0.
-fn tidied(take roots: Roots, coefficients: [Complex], tolerance: F64) -> Roots {
-  proved require reports_tolerance(roots, tolerance) and is_yes_only_for_zeros(roots.clusters)
-
-  claim result.degree == (old roots).degree and result.zero_count == (old roots).zero_count
-  claim have_same_disks(result.clusters, (old roots).clusters)
-  claim result.inside_unit_circle() == (old roots).inside_unit_circle()
-  claim result.in_left_half_plane() == (old roots).in_left_half_plane()
-  claim reports_tolerance(result, tolerance) and reports_real_roots(result, are_real(coefficients))
-
-  if coefficients.any(number => number.im != 0.0) { return roots }
-
-  Roots { degree, zero_count, clusters: found, .. } = take roots
-  var marked = found
-  mark_real_roots(edit marked)
-  meets_tolerance = marked.all(cluster => is_within(cluster, tolerance))
-  Roots { degree, zero_count, clusters: marked, meets_tolerance }
+  solve_without_errors(input.terms, input.zero_count, tolerance) else fail :root_too_large
 }
 
 // Returns the headroom of a polynomial with real coefficients. See `headroom_complex`.
@@ -321,7 +216,7 @@ fn is_family_shown_stable(family: Family, zero_count: Size, region: Region) -> B
   claim result == gets_yes(family, zero_count, region)
 
   could_fit(family, region)
-    and family_roots(family, zero_count, 0.0) is some(roots)
+    and solve_with_errors(family, zero_count, 0.0) is some(roots)
     and verdict(roots.clusters, region) == :yes
 }
 
@@ -337,45 +232,6 @@ fn is_shown_stable(coefficients: [Complex], region: Region) -> Bool {
   verdict(roots.clusters, region) == :yes
 }
 
-// Returns what the guesses show about the roots, or none if one is too large for an F64.
-fn roots_at(reduced: [Scaled], guesses: [Scaled], zero_count: Size, tolerance: F64) -> Roots? {
-  require reduced.size == guesses.size + 1
-
-  claim if result is some(roots) {
-    roots.degree == guesses.size + zero_count and roots.zero_count == zero_count
-  }
-
-  claim if result is some(roots) { reports_tolerance(roots, tolerance) }
-  claim if result is some(roots) { is_yes_only_for_zeros(roots.clusters) }
-
-  disks = disks_around(reduced, guesses)
-  if disks.any(each => not each.center.is_finite()) { return none }
-  roots_in(disks, zero_count, tolerance)
-}
-
-// The disks are for all but the zero roots.
-fn roots_in(take disks: List<Disk>, zero_count: Size, tolerance: F64) -> Roots {
-  claim result.degree == (old disks).size + zero_count and result.zero_count == zero_count
-  claim reports_tolerance(result, tolerance) and is_yes_only_for_zeros(result.clusters)
-  claim every region: Region {
-    is_all_inside(result, region) == are_stable(old disks, zero_count, region)
-  }
-
-  disks.grow_by(zero_count, Disk { center: Complex { re: 0.0 }, radius: 0.0 })
-  disks.sort_by(each => (each.center.re, each.center.im))
-  found = clusters_of(disks)
-  meets_tolerance = found.all(cluster => is_within(cluster, tolerance))
-  Roots { degree: disks.size, zero_count, clusters: found, meets_tolerance }
-}
-
-fn is_within(cluster: Cluster, tolerance: F64) -> Bool {
-  // The size of a center near the largest F64 can overflow, and multiplying first avoids that. But
-  // it rounds differently from the test that callers are told of, so it's only for that case.
-  size = cluster.center.abs()
-  allowed = if size.is_finite() { tolerance * size } else { (cluster.center * tolerance).abs() }
-  cluster.radius.is_finite() and cluster.radius <= allowed
-}
-
 // A tolerance is only missed if the clusters from a tolerance of 0, which refines as far as the
 // package can, would miss it too.
 pub proof fn only_misses_what_it_cannot_meet(
@@ -388,7 +244,7 @@ pub proof fn only_misses_what_it_cannot_meet(
   claim if solve_complex(coefficients, tolerance, errors) returns roots
       and not roots.meets_tolerance
       and solve_complex(coefficients, 0.0, errors) returns finest {
-    any cluster in finest.clusters { not is_within(cluster, tolerance) }
+    not are_within(finest.clusters, tolerance)
   }
 }
 
@@ -416,19 +272,6 @@ spec fn gets_yes(family: Family, zero_count: Int, region: Region) -> Bool {
 
 spec fn are_stable(disks: [Disk], zero_count: Int, region: Region) -> Bool {
   are_inside(disks, region) and (zero_count == 0 or region == :unit_circle)
-}
-
-// Roots only come in conjugate pairs if the coefficients are real and exact.
-spec fn reports_real_roots(roots: Roots, are_paired: Bool) -> Bool {
-  if are_paired {
-    are_lone_roots_decided(roots.clusters)
-  } else {
-    is_yes_only_for_zeros(roots.clusters)
-  }
-}
-
-spec fn are_real(coefficients: [Complex]) -> Bool {
-  every number in coefficients { number.im == 0.0 }
 }
 
 // This says nothing if a center's distance from 0 overflows.

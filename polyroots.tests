@@ -135,5 +135,5 @@ test verdicts {
 
 test "an infinite disk meets no tolerance" {
   [cluster] = clusters_of([disk_at(1e300, 0.0, F64.infinity())]) else panic("one disk was given")
-  expect not is_within(cluster, F64.max_value())
+  expect not are_within([cluster], F64.max_value())
 }

@@ -6,6 +6,7 @@
 // This doesn't hold for a family, since an error can make a real coefficient complex.
 
 import ./clusters { Cluster, has_only_zeros, is_yes_only_for_zeros }
+import ./complex { Complex }
 import ./disk { Disk }
 import ./geometry { do_meet }
 import ./points {
@@ -56,7 +57,16 @@ pub spec fn is_each_yes_earned(clusters: [Cluster]) -> Bool {
   }
 }
 
-pub spec fn are_lone_roots_decided(clusters: [Cluster]) -> Bool {
+// Roots only come in conjugate pairs if the coefficients are real and exact.
+pub spec fn reports_real_roots(clusters: [Cluster], are_paired: Bool) -> Bool {
+  if are_paired { are_lone_roots_decided(clusters) } else { is_yes_only_for_zeros(clusters) }
+}
+
+pub spec fn are_real(coefficients: [Complex]) -> Bool {
+  every number in coefficients { number.im == 0.0 }
+}
+
+spec fn are_lone_roots_decided(clusters: [Cluster]) -> Bool {
   every index in 0..clusters.size { is_decided_if_alone(clusters, index) }
 }
 
