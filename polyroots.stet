@@ -11,7 +11,7 @@ pub module
 
 must only panic explicitly
 
-part src/solving
+part src/solving, src/headroom
 
 import ./src/clusters { all_disks, are_apart }
 import ./src/complex
@@ -19,12 +19,10 @@ import ./src/conjugates { are_real, is_each_yes_earned, reports_real_roots }
 import ./src/disk
 import ./src/errors
 import ./src/geometry { is_origin }
-import ./src/headroom { headroom_of }
 import ./src/input { checked_input, has_shape, is_exact, is_size, refusal }
 import ./src/problems
 import ./src/stability { are_inside, follows_from, side, verdict }
 import ./src/verdicts
-import ./src/widening { could_fit }
 
 pub type Complex = complex.Complex
 pub type Disk = disk.Disk
@@ -188,48 +186,7 @@ pub fn headroom_complex(coefficients: [Complex], errors: Errors, region: Region)
 
   claim terminates
 
-  input = checked_input(coefficients, errors)
-  is_stable = is_shown_stable(coefficients, region)
-  family = input.family() else return if is_stable { F64.infinity() } else { 0.0 }
-  zero_count = input.zero_count
-  prove not is_exact(errors)
-  prove every tolerance: F64 {
-    if solve_complex(coefficients, tolerance, errors) returns roots {
-      is_all_inside(roots, region) == gets_yes(family, zero_count, region)
-    }
-  }
-
-  // The family's disks can show it to be stable where the disks without errors are too wide, and
-  // where the bound along the boundary falls short. They're slow, so they're asked last.
-  if is_stable {
-    factor = headroom_of(family, region)
-    if factor < 1.0 and is_family_shown_stable(family, zero_count, region) { 1.0 } else { factor }
-  } else if is_family_shown_stable(family, zero_count, region) {
-    max(headroom_of(family, region), 1.0)
-  } else {
-    0.0
-  }
-}
-
-// Whether solving with the errors would give a yes.
-fn is_family_shown_stable(family: Family, zero_count: Size, region: Region) -> Bool {
-  claim result == gets_yes(family, zero_count, region)
-
-  could_fit(family, region)
-    and solve_with_errors(family, zero_count, 0.0) is some(roots)
-    and verdict(roots.clusters, region) == :yes
-}
-
-fn is_shown_stable(coefficients: [Complex], region: Region) -> Bool {
-  claim if solve_complex(coefficients, 0.0) returns roots {
-    result == every each in all_disks(roots.clusters) { side(each, region) == :inside }
-  } else {
-    not result
-  }
-
-  // The input has been checked, so this only fails if a root is too large.
-  roots = solve_complex(coefficients, tolerance: 0.0) catch _ { return false }
-  verdict(roots.clusters, region) == :yes
+  find_headroom(coefficients, errors, region)
 }
 
 // A tolerance is only missed if the clusters from a tolerance of 0, which refines as far as the

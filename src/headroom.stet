@@ -1,18 +1,60 @@
-// Works out by what factor a stable polynomial's errors could be multiplied.
-//
-// Multiply them by anything less than the least margin on the region's boundary. By family.stet, no
-// member then has a root on the boundary. The margin also keeps the first coefficient from reaching
-// 0: on the axis that's where it tends far out, and on the circle all the guesses are inside. So
-// every member can be reached from the given polynomial with no root leaving the region.
+// Works out by what factor a polynomial's errors could be multiplied, with every member stable.
 
-import ./complex { Complex }
+part of polyroots
+
 import ./curves { closeness, edge_of, imaginary_axis, max_splits }
-import ./disk { Disk }
-import ./family { Family }
-import ./stability { Region }
+import ./widening { could_fit }
 
-// All of the given polynomial's roots are in the region.
-pub fn headroom_of(family: Family, region: Region) -> F64 {
+fn find_headroom(coefficients: [Complex], errors: Errors, region: Region) -> F64 fails Problem {
+  input = checked_input(coefficients, errors)
+  is_stable = is_shown_stable(coefficients, region)
+  family = input.family() else return if is_stable { F64.infinity() } else { 0.0 }
+
+  // The family's disks can show it to be stable where the disks without errors are too wide, and
+  // where the bound along the boundary falls short. They're slow, so they're asked last.
+  if is_stable {
+    factor = least_margin_on_boundary(family, region)
+    if factor < 1.0 and is_family_shown_stable(family, input.zero_count, region) {
+      1.0
+    } else {
+      factor
+    }
+  } else if is_family_shown_stable(family, input.zero_count, region) {
+    max(least_margin_on_boundary(family, region), 1.0)
+  } else {
+    0.0
+  }
+}
+
+fn is_shown_stable(coefficients: [Complex], region: Region) -> Bool {
+  claim if solve_complex(coefficients, 0.0) returns roots {
+    result == every each in all_disks(roots.clusters) { side(each, region) == :inside }
+  } else {
+    not result
+  }
+
+  // The input has been checked, so this only fails if a root is too large.
+  roots = solve_complex(coefficients, tolerance: 0.0) catch _ { return false }
+  verdict(roots.clusters, region) == :yes
+}
+
+// Whether solving with the errors would give a yes.
+fn is_family_shown_stable(family: Family, zero_count: Size, region: Region) -> Bool {
+  claim result == gets_yes(family, zero_count, region)
+
+  could_fit(family, region)
+    and solve_with_errors(family, zero_count, 0.0) is some(roots)
+    and verdict(roots.clusters, region) == :yes
+}
+
+// The caller has to show that the given polynomial is stable, or else this isn't a headroom.
+//
+// Multiply the errors by anything less than the least margin on the region's boundary. By
+// family.stet, no member then has a root on the boundary. The margin also keeps the first
+// coefficient from reaching 0: on the axis that's where it tends far out, and on the circle all the
+// guesses are inside. So every member can be reached from the given polynomial with no root leaving
+// the region.
+fn least_margin_on_boundary(family: Family, region: Region) -> F64 {
   claim 0.0 <= result < F64.infinity()
 
   boundary = match region {
