@@ -21,7 +21,7 @@ import ./src/errors
 import ./src/geometry { is_origin }
 import ./src/input { checked_input, has_shape, is_exact, is_size, refusal }
 import ./src/problems
-import ./src/stability { are_inside, follows_from, side, verdict }
+import ./src/stability { are_inside, follows_from, verdict }
 import ./src/verdicts
 
 pub type Complex = complex.Complex
@@ -132,7 +132,8 @@ pub fn solve_complex(
       and checked_input(coefficients, errors) returns input
       and input.family() is some(family) {
     every region: Region {
-      (succeeds and is_all_inside(result, region)) == gets_yes(family, input.zero_count, region)
+      (succeeds and are_inside(all_disks(result.clusters), region))
+        == are_family_disks_inside(family, input.zero_count, region)
     }
   }
 
@@ -152,7 +153,11 @@ pub fn headroom(coefficients: [F64], errors: Errors, region: Region) -> F64 fail
   spec as_complex = coefficients.map(re => Complex { re })
 
   claim if refusal(as_complex, errors) is some(problem) { fails problem } else { succeeds }
-  claim if succeeds { has_ends_right(result, as_complex, errors, region) }
+  claim if succeeds and not is_exact(errors) { 0.0 <= result < F64.infinity() }
+  claim if succeeds and is_exact(errors) {
+    result == if is_shown_stable_without_errors(as_complex, region) { F64.infinity() } else { 0.0 }
+  }
+
   claim if succeeds {
     headroom_complex(as_complex, errors, region) returns same and same == result
   }
@@ -170,16 +175,22 @@ pub fn headroom(coefficients: [F64], errors: Errors, region: Region) -> F64 fail
 pub fn headroom_complex(coefficients: [Complex], errors: Errors, region: Region) -> F64
     fails Problem {
   claim if refusal(coefficients, errors) is some(problem) { fails problem } else { succeeds }
-  claim if succeeds { has_ends_right(result, coefficients, errors, region) }
+  claim if succeeds and not is_exact(errors) { 0.0 <= result < F64.infinity() }
+  claim if succeeds and is_exact(errors) {
+    result
+      == if is_shown_stable_without_errors(coefficients, region) { F64.infinity() } else { 0.0 }
+  }
 
   // Only a yes from solving, with the errors or without them, makes it positive.
-  claim if succeeds and result > 0.0 and not is_shown_stable(coefficients, region) {
-    solve_complex(coefficients, 0.0, errors) returns roots and is_all_inside(roots, region)
+  claim if succeeds and result > 0.0 and not is_shown_stable_without_errors(coefficients, region) {
+    solve_complex(coefficients, 0.0, errors) returns roots
+      and are_inside(all_disks(roots.clusters), region)
   }
 
   // It never contradicts a yes from solving with the same errors, at any tolerance.
   claim every tolerance: F64 {
-    if solve_complex(coefficients, tolerance, errors) returns roots and says_yes(roots, region) {
+    if solve_complex(coefficients, tolerance, errors) returns roots
+        and roots.answer_for(region) == :yes {
       is_exact(errors) or (succeeds and result >= 1.0)
     }
   }
@@ -207,28 +218,11 @@ pub proof fn only_misses_what_it_cannot_meet(
 
 // The claims above are written in these terms.
 
-spec fn says_yes(roots: Roots, region: Region) -> Bool {
+spec fn Roots.answer_for(self, region: Region) -> Verdict {
   match region {
-    :unit_circle => roots.inside_unit_circle() == :yes
-    :left_half_plane => roots.in_left_half_plane() == :yes
+    :unit_circle => @inside_unit_circle()
+    :left_half_plane => @in_left_half_plane()
   }
-}
-
-spec fn is_all_inside(roots: Roots, region: Region) -> Bool {
-  are_inside(all_disks(roots.clusters), region)
-}
-
-// Whether a family's roots fit in F64s, and its disks show it to be stable.
-spec fn gets_yes(family: Family, zero_count: Int, region: Region) -> Bool {
-  opaque
-
-  family.centers.all(center => center.is_finite())
-    and disks_for(family) returns _
-    and are_stable(disks_for(family), zero_count, region)
-}
-
-spec fn are_stable(disks: [Disk], zero_count: Int, region: Region) -> Bool {
-  are_inside(disks, region) and (zero_count == 0 or region == :unit_circle)
 }
 
 // This says nothing if a center's distance from 0 overflows.
@@ -237,18 +231,4 @@ spec fn reports_tolerance(roots: Roots, tolerance: F64) -> Bool {
     or roots.meets_tolerance == every cluster in roots.clusters {
       cluster.radius.is_finite() and cluster.radius <= tolerance * cluster.center.abs()
     }
-}
-
-// With errors, the headroom is finite. With none, it's infinite if solving gives a yes, or else 0.
-spec fn has_ends_right(
-  factor: F64,
-  coefficients: [Complex],
-  errors: Errors,
-  region: Region,
-) -> Bool {
-  if is_exact(errors) {
-    factor == if is_shown_stable(coefficients, region) { F64.infinity() } else { 0.0 }
-  } else {
-    0.0 <= factor < F64.infinity()
-  }
 }

@@ -3,32 +3,33 @@
 part of polyroots
 
 import ./curves { closeness, edge_of, imaginary_axis, max_splits }
-import ./widening { could_fit }
+import ./widening { could_disks_be_inside }
 
 fn find_headroom(coefficients: [Complex], errors: Errors, region: Region) -> F64 fails Problem {
   input = checked_input(coefficients, errors)
-  is_stable = is_shown_stable(coefficients, region)
+  is_stable = is_shown_stable_without_errors(coefficients, region)
   family = input.family() else return if is_stable { F64.infinity() } else { 0.0 }
 
   // The family's disks can show it to be stable where the disks without errors are too wide, and
   // where the bound along the boundary falls short. They're slow, so they're asked last.
   if is_stable {
     factor = least_margin_on_boundary(family, region)
-    if factor < 1.0 and is_family_shown_stable(family, input.zero_count, region) {
+    if factor < 1.0 and is_shown_stable_with_errors(family, input.zero_count, region) {
       1.0
     } else {
       factor
     }
-  } else if is_family_shown_stable(family, input.zero_count, region) {
+  } else if is_shown_stable_with_errors(family, input.zero_count, region) {
     max(least_margin_on_boundary(family, region), 1.0)
   } else {
     0.0
   }
 }
 
-fn is_shown_stable(coefficients: [Complex], region: Region) -> Bool {
+// Whether solving just the given polynomial, at a tolerance of 0, would give a yes.
+fn is_shown_stable_without_errors(coefficients: [Complex], region: Region) -> Bool {
   claim if solve_complex(coefficients, 0.0) returns roots {
-    result == every each in all_disks(roots.clusters) { side(each, region) == :inside }
+    result == are_inside(all_disks(roots.clusters), region)
   } else {
     not result
   }
@@ -39,10 +40,10 @@ fn is_shown_stable(coefficients: [Complex], region: Region) -> Bool {
 }
 
 // Whether solving with the errors would give a yes.
-fn is_family_shown_stable(family: Family, zero_count: Size, region: Region) -> Bool {
-  claim result == gets_yes(family, zero_count, region)
+fn is_shown_stable_with_errors(family: Family, zero_count: Size, region: Region) -> Bool {
+  claim result == are_family_disks_inside(family, zero_count, region)
 
-  could_fit(family, region)
+  could_disks_be_inside(family, region)
     and solve_with_errors(family, zero_count, 0.0) is some(roots)
     and verdict(roots.clusters, region) == :yes
 }

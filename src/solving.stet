@@ -91,7 +91,8 @@ fn solve_with_errors(family: Family, zero_count: Size, tolerance: F64) -> Roots?
   }
 
   claim every region: Region {
-    (result is some(roots) and is_all_inside(roots, region)) == gets_yes(family, zero_count, region)
+    (result is some(roots) and are_inside(all_disks(roots.clusters), region))
+      == are_family_disks_inside(family, zero_count, region)
   }
 
   if family.centers.any(center => not center.is_finite()) { return none }
@@ -120,16 +121,26 @@ fn roots_from_guesses(
 fn roots_from_disks(take disks: List<Disk>, zero_count: Size, tolerance: F64) -> Roots {
   claim has_counts(result, (old disks).size, zero_count)
   claim reports_tolerance(result, tolerance) and is_yes_only_for_zeros(result.clusters)
-
-  // A zero root is inside the circle, and not in the half-plane.
   claim every region: Region {
     are_inside(all_disks(result.clusters), region)
       == (are_inside(old disks, region) and (zero_count == 0 or region == :unit_circle))
   }
 
   disks.grow_by(zero_count, Disk { center: Complex { re: 0.0 }, radius: 0.0 })
+  prove every region: Region {
+    are_inside(disks, region)
+      == (are_inside(old disks, region) and (zero_count == 0 or region == :unit_circle))
+  }
+
+  spec unsorted = disks
   disks.sort_by(each => (each.center.re, each.center.im))
-  Roots(clusters_of(disks), disks.size, zero_count, tolerance)
+  prove every region: Region { are_inside(disks, region) == are_inside(unsorted, region) }
+  found = clusters_of(disks)
+  prove every region: Region {
+    are_inside(all_disks(found), region) == are_inside(disks, region)
+  }
+
+  Roots(found, disks.size, zero_count, tolerance)
 }
 
 // If the terms are real, this gives each lone real root a yes, and centers it on the axis. It needs
@@ -153,7 +164,12 @@ fn with_real_roots_marked(take roots: Roots, terms: [Complex], tolerance: F64) -
 }
 
 // Every result is made here, so nothing else decides whether the tolerance was met.
-fn Roots.new(take found: List<Cluster>, degree: Size, zero_count: Size, tolerance: F64) -> Roots {
+inline fn Roots.new(
+  take found: List<Cluster>,
+  degree: Size,
+  zero_count: Size,
+  tolerance: F64,
+) -> Roots {
   proved require found.sum(cluster => cluster.count) == degree
   proved require all_disks(found).count(is_origin) >= zero_count
   proved require are_apart(found) and is_each_yes_earned(found)
@@ -164,7 +180,7 @@ fn Roots.new(take found: List<Cluster>, degree: Size, zero_count: Size, toleranc
   Roots { degree, zero_count, clusters: found, meets_tolerance }
 }
 
-fn are_within(found: [Cluster], tolerance: F64) -> Bool {
+inline fn are_within(found: [Cluster], tolerance: F64) -> Bool {
   found.all(cluster => {
     // The size of a center near the largest F64 can overflow, and multiplying first avoids that.
     // But it rounds differently from the test that callers are told of, so it's only for that case.
@@ -176,4 +192,14 @@ fn are_within(found: [Cluster], tolerance: F64) -> Bool {
 
 spec fn has_counts(roots: Roots, other_count: Int, zero_count: Int) -> Bool {
   roots.degree == other_count + zero_count and roots.zero_count == zero_count
+}
+
+// Whether a family's roots fit in F64s, and its disks and its zero roots are all in the region.
+spec fn are_family_disks_inside(family: Family, zero_count: Int, region: Region) -> Bool {
+  opaque
+
+  family.centers.all(center => center.is_finite())
+    and disks_for(family) returns _
+    and are_inside(disks_for(family), region)
+    and (zero_count == 0 or region == :unit_circle)
 }

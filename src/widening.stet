@@ -63,7 +63,7 @@ fn widened(radius: F64, growth: F64) -> F64 {
 
 // False only if `disks_for` would reach out of the region. It's much quicker than that, since it
 // widens no disk.
-pub fn could_fit(family: Family, region: Region) -> Bool {
+pub fn could_disks_be_inside(family: Family, region: Region) -> Bool {
   claim if disks_for(family) returns disks and are_inside(disks, region) { result }
 
   if one_cluster(family).all(disk => side(disk, region) == :inside) { return true }
