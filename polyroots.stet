@@ -6,6 +6,9 @@
 // The disks allow for every rounding in this package. The coefficients are taken to be exact,
 // unless they come with errors, as in `errors: :fraction(0.01)`. Then the answer is true of their
 // whole family, which is every polynomial whose coefficients are within those errors.
+//
+// This file has what the package offers, and its claims are what it promises. src/input.stet checks
+// the input, src/solving.stet finds the roots, and src/headroom.stet works out the headroom.
 
 pub module
 
@@ -25,11 +28,23 @@ import ./src/stability { are_inside, follows_from, verdict }
 import ./src/verdicts
 
 pub type Complex = complex.Complex
+
+// A center and a radius in the complex plane.
 pub type Disk = disk.Disk
+
+// One root, or several that couldn't be separated, with their disks and whether they're real.
 pub type Cluster = clusters.Cluster
+
+// How far the coefficients may be off, as `:absolute(sizes)` or `:fraction(share)`.
 pub type Errors = errors.Errors
+
+// Where stable roots are, which is `:unit_circle` or `:left_half_plane`.
 pub type Region = stability.Region
+
+// `:yes`, `:no` or `:undecided`.
 pub type Verdict = verdicts.Verdict
+
+// Why a call failed.
 pub type Problem = problems.Problem
 
 pub type Roots {
@@ -102,15 +117,18 @@ pub fn solve_complex(
   tolerance: F64,
   errors: Errors = :fraction(0.0),
 ) -> Roots fails Problem {
+  // The degree, the count of zero roots and `meets_tolerance` are right.
   claim if succeeds {
     has_shape(coefficients, errors, result.degree, result.zero_count)
       and reports_tolerance(result, tolerance)
   }
 
+  // Real coefficients with no errors have their lone real roots marked. No others do.
   claim if succeeds {
     reports_real_roots(result.clusters, are_real(coefficients) and is_exact(errors))
   }
 
+  // Bad input is refused, and other input only fails if a root is too large.
   claim if not 0.0 <= tolerance < F64.infinity() {
     fails :bad_tolerance
   } else if refusal(coefficients, errors) is some(problem) {
@@ -216,7 +234,7 @@ pub proof fn only_misses_what_it_cannot_meet(
   }
 }
 
-// The claims above are written in these terms.
+// The claims above are written in these terms, and in those that are imported.
 
 spec fn Roots.answer_for(self, region: Region) -> Verdict {
   match region {

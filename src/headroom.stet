@@ -5,6 +5,7 @@ part of polyroots
 import ./curves { closeness, edge_of, imaginary_axis, max_splits }
 import ./widening { could_disks_be_inside }
 
+// Its claims are on `headroom_complex`.
 fn find_headroom(coefficients: [Complex], errors: Errors, region: Region) -> F64 fails Problem {
   input = checked_input(coefficients, errors)
   is_stable = is_shown_stable_without_errors(coefficients, region)

@@ -22,7 +22,7 @@ pub type Input {
 pub fn checked_input(coefficients: [Complex], errors: Errors) -> Input fails Problem {
   claim if refusal(coefficients, errors) is some(problem) { fails problem } else { succeeds }
   claim if succeeds {
-    has_shape(coefficients, errors, result.degree(), result.zero_count)
+    has_shape(coefficients, errors, result.terms.size - 1 + result.zero_count, result.zero_count)
   }
 
   claim if succeeds { (result.errors is none) == is_exact(errors) }
@@ -68,8 +68,6 @@ pub fn checked_input(coefficients: [Complex], errors: Errors) -> Input fails Pro
 
 // Returns none if all the errors are 0. This takes as long as solving without errors.
 pub fn Input.family(self) -> Family? { family_around(@terms, try @errors) }
-
-pub fn Input.degree(self) -> Int { @terms.size - 1 + @zero_count }
 
 pub fn is_size(number: F64) -> Bool { number.is_finite() and number >= 0.0 }
 
