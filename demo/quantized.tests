@@ -2,12 +2,13 @@ import polyroots { Complex }
 import random { Rng }
 import system { FakeLog, FakeStdout }
 import ../tests/counting { count_in_disk }
+import ../tests/readme { is_output_in_readme }
 import ../tests/samples { disk_at, reals, with_roots }
 
 test "the filter needs 5 bits after the point" {
   var stdout = FakeStdout.new()
   code = with Console = edit stdout, Log = FakeLog.new() { main() }
-  expect code == 0
+  expect code == 0 and is_output_in_readme(stdout.out)
   expect stdout.out.utf8_lossy().lines() == [
     "Stable with 12 bits: yes",
     "  1 within 0.005 of (0.524, -0.146)",

@@ -1,10 +1,11 @@
 import random
 import system { FakeLog, FakeStdout }
+import ../tests/readme { is_output_in_readme }
 
 test "only the loop that's underdamped surely rings" {
   var stdout = FakeStdout.new()
   code = with Console = edit stdout, Log = FakeLog.new() { main() }
-  expect code == 0
+  expect code == 0 and is_output_in_readme(stdout.out)
   expect stdout.out.utf8_lossy().lines() == [
     "[1, 0.6, 0.0901] surely rings",
     "[1, 0.6, 0.09] can't be shown to ring",
