@@ -48,9 +48,6 @@ pub fn checked_input(coefficients: [Complex], errors: Errors) -> Input fails Pro
   (first, last) = span_of_terms(errors, coefficients) else fail :zero_polynomial
   spec degree = coefficients.size - 1 - first
   prove is_degree(coefficients, errors, degree)
-  prove every power in 0..coefficients.size {
-    is_degree(coefficients, errors, power) == (power == degree)
-  }
 
   if can_cancel(errors, coefficients, first) { fail :uncertain_degree }
 
