@@ -8,7 +8,7 @@ import ./geometry {
 import ./points {
   Point, axis_sides_cover_every_point, circle_sides_cover_every_point, holds, is_in_unit_circle,
 }
-import ./units { negation_is_exact, order_is_exact, units, whole_units }
+import ./units { negation_is_exact, order_is_exact, whole_units }
 import ./verdicts { Verdict }
 
 // Neither region includes its boundary.

@@ -65,7 +65,7 @@ fn is_far_from_others(roots: Roots, index: Int) -> Bool {
 }
 
 // Expects what's promised of real coefficients with no errors.
-pub fn expect_tidy_and_decided(roots: Roots, tolerance: F64) {
+pub fn expect_centered_and_decided(roots: Roots, tolerance: F64) {
   for index, cluster in roots.clusters {
     expect cluster.disks.all(disk => contains(bounds(cluster), disk))
     match cluster.on_real_axis {

@@ -2,7 +2,7 @@
 
 import polyroots { Cluster, Complex }
 import random { Rng }
-import ./checks { bounds, expect_exact_zeros, expect_tidy_and_decided, expect_true_of }
+import ./checks { bounds, expect_centered_and_decided, expect_exact_zeros, expect_true_of }
 import ./counting { count_in_disk }
 import ./exact { Exact, value_at }
 import ./samples { random_tolerance, with_roots }
@@ -31,7 +31,7 @@ test "no answer is wrong about known real roots and pairs, and a lone root gets 
   expect with_roots(known).all(number => number.im == 0.0)
   expect_true_of(roots, known)
   expect_exact_zeros(roots, known)
-  expect_tidy_and_decided(roots, tolerance)
+  expect_centered_and_decided(roots, tolerance)
 }
 
 // Whether the polynomial is 0 at one end of a cluster's stretch of the axis, or changes sign on it.
@@ -49,7 +49,7 @@ test "the sign of any real polynomial changes across each yes" (seed: u32) {
     List.filled_by(rng.between(2, 25), _ => rng.normal().ldexp(rng.between(-spread, spread)))
   roots = polyroots.solve(coefficients, tolerance)
 
-  expect_tidy_and_decided(roots, tolerance)
+  expect_centered_and_decided(roots, tolerance)
   expect roots.clusters.all(each => each.on_real_axis != :yes or crosses_zero(coefficients, each))
 }
 
@@ -59,7 +59,7 @@ test "a yes has just one root in its circle, where rounding has split a repeated
   coefficients = with_roots(List.filled(rng.between(2, 4), root))
   roots = polyroots.solve_complex(coefficients, tolerance)
 
-  expect_tidy_and_decided(roots, tolerance)
+  expect_centered_and_decided(roots, tolerance)
   for cluster in roots.clusters {
     expect cluster.on_real_axis != :yes or count_in_disk(coefficients, bounds(cluster)) == 1
   }

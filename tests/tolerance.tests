@@ -3,7 +3,7 @@
 
 import polyroots { Cluster, Complex, Roots }
 import random
-import ./checks { bounds, counts, expect_tidy_and_decided }
+import ./checks { bounds, counts, expect_centered_and_decided }
 import ./counting { count_in_disk }
 import ./samples { random_complex, reals, with_roots }
 
@@ -96,7 +96,7 @@ test "a loose tolerance is met even if centering a rough root on the axis would 
   }
 }
 
-test "a tolerance that only the tidied circles would miss is refined further for" {
+test "a tolerance that only the circles centered on the axis would miss is refined further for" {
   // The first is at the limit of the arithmetic, and the second stops while it's still very rough.
   (coefficients, tolerance, can_be_met) = each(
     (
@@ -111,10 +111,10 @@ test "a tolerance that only the tidied circles would miss is refined further for
   disks = roots.clusters.flat_map(cluster => cluster.disks)
   expect disks.all(disk => disk.radius <= tolerance * disk.center.abs())
   expect roots.meets_tolerance == can_be_met
-  expect_tidy_and_decided(roots, tolerance)
+  expect_centered_and_decided(roots, tolerance)
 }
 
-test "refining further for a tidied circle doesn't turn an answer into a failure" {
+test "refining further for a centered circle doesn't turn an answer into a failure" {
   // One root is 1% past the largest F64, and a rough guess at it fits.
   coefficients = [F64(1).ldexp(-1030), F64(0.852).ldexp(-6), F64(-0.15958).ldexp(1018)]
   expect polyroots.solve(coefficients, 0.0) fails :root_too_large
